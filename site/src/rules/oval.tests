@@ -1,0 +1,47 @@
+import math { pi }
+
+fn weight_in(patches: [Patch], east: Int, south: Int) -> Int? {
+  patches.first_where(patch => patch.east == east and patch.south == south)?.weight
+}
+
+test "an oval that's flown due east reaches its half length east and west" {
+  patches = footprint(:precision, 90)
+  expect weight_in(patches, 0, 0) == 10_000
+
+  // At three standard deviations a bell curve has e^-4.5 of its height.
+  expect weight_in(patches, 18, 0) == 111 and weight_in(patches, -18, 0) == 111
+  expect weight_in(patches, 0, 8) == 111 and weight_in(patches, 0, -8) == 111
+  expect weight_in(patches, 19, 0) is none and weight_in(patches, 0, 9) is none
+}
+
+test "a heading of 45° points to the north-east" {
+  patches = footprint(:guided, 45)
+  expect weight_in(patches, 20, -20) is not none
+  expect weight_in(patches, 20, 20) is none
+}
+
+test "the cells and their weights match a bell curve that's worked out in floats" {
+  lander = each(Lander.ballistic, Lander.guided, Lander.precision)
+  heading = each(0, 1, 37, 90, 133, 180)
+  patches = footprint(lander, heading)
+  (a, b) = (F64(lander.half_length), F64(lander.half_width))
+  expect F64(patches.size).is_near(pi * a * b, 0.02 * pi * a * b)
+
+  angle = F64(heading).to_radians()
+  for patch in patches {
+    (east, north) = (F64(patch.east), F64(-patch.south))
+    along = (east * angle.sin() + north * angle.cos()) / (a / 3.0)
+    across = (east * angle.cos() - north * angle.sin()) / (b / 3.0)
+    expected = 10_000.0 * (-(along * along + across * across) / 2.0).exp()
+    expect along.hypot(across) < 3.01
+    expect F64(patch.weight).is_near(expected, 0.035 * expected)
+  }
+}
+
+test "an inner oval holds the share of the weight that it's drawn for" {
+  share = each(0.5, 0.9)
+  patches = footprint(:ballistic, 90)
+  scale = scale_holding(share)
+  inside = patches.filter(it => (F64(it.east) / 50.0).hypot(F64(it.south) / 16.0) <= scale)
+  expect (F64(inside.sum(it => it.weight)) / F64(patches.sum(it => it.weight))).is_near(share, 0.01)
+}
