@@ -59,11 +59,11 @@ fn weight_at(lander: Lander, heading: Heading, east: Int, south: Int) -> Weight?
   area = lander.half_length * lander.half_width
   edge = area * area * (axis.east * axis.east + axis.south * axis.south)
   spread = along * along + across * across
-  if spread <= edge { bell_curve[spread * rings / edge] } else { none }
+  if spread <= edge { bell_curve[(spread * rings + edge / 2) / edge] } else { none }
 }
 
 // Whichever way the oval is turned, it stays inside the square that `footprint` searches.
-proof fn stays_in_reach(lander: Lander, heading: Heading, east: Int, south: Int) {
+pub proof fn stays_in_reach(lander: Lander, heading: Heading, east: Int, south: Int) {
   claim if is_under(lander, heading, east, south) {
     east.abs() <= lander.half_length and south.abs() <= lander.half_length
   }

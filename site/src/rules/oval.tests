@@ -34,7 +34,7 @@ test "the cells and their weights match a bell curve that's worked out in floats
     across = (east * angle.cos() - north * angle.sin()) / (b / 3.0)
     expected = 10_000.0 * (-(along * along + across * across) / 2.0).exp()
     expect along.hypot(across) < 3.01
-    expect F64(patch.weight).is_near(expected, 0.035 * expected)
+    expect F64(patch.weight).is_near(expected, 0.025 * expected)
   }
 }
 

@@ -15,7 +15,7 @@ pub data Reading { slope: u8, rock_percent: u8 = 0, is_in_crater: Bool = false }
 // A cell that nobody has surveyed has no reading that could be mistaken for a good one.
 pub type Cell = unsurveyed | surveyed(Reading)
 
-pub type Ground = safe | slope | steep | crater | boulders | unsurveyed
+pub type Ground = steep | crater | boulders | slope | unsurveyed | safe
 
 // A cell with several hazards goes in the class of the first that's listed here.
 pub fn classify(cell: Cell) -> Ground {

@@ -1,0 +1,148 @@
+// Weighs the ground under the oval by its chance of being hit.
+import ./grid { Spot }
+import ./oval { Patch, Weight, footprint, is_under, stays_in_reach, times_listed }
+import ./placement { Aim, Placement }
+import ./terrain { Ground, Terrain }
+
+part proofs/risk
+
+// A chance, in tenths of a percent.
+pub type PerMille = Int where 0 <= it <= 1000
+
+// One of the cells where the lander may come down.
+pub data Touchdown { spot: Spot, ground: Ground, weight: Weight }
+
+pub fn touchdowns(terrain: Terrain, placement: Placement) -> List<Touchdown> {
+  // Each cell under the oval is there once, on the map or off it, and no other cell is.
+  claim every spot: Spot {
+    result.count(it => it.spot == spot) == (if covers(placement, spot) { 1 } else { 0 })
+  }
+
+  claim every touchdown in result { touchdown.ground == terrain.ground_at(touchdown.spot) }
+
+  (lander, aim, heading) = (placement.lander, placement.aim, placement.heading)
+  patches = footprint(lander, heading)
+  prove every spot: Spot {
+    times_listed(patches, spot.x - aim.x, spot.y - aim.y)
+      == (if covers(placement, spot) { 1 } else { 0 })
+  } by {
+    cases spot.x.abs() < 1000 and spot.y.abs() < 1000
+    stays_in_reach(lander, heading, spot.x - aim.x, spot.y - aim.y)
+  }
+
+  lay_over(terrain, patches, aim)
+}
+
+pub spec fn covers(placement: Placement, spot: Spot) -> Bool {
+  is_under(placement.lander, placement.heading, spot.x - placement.aim.x, spot.y - placement.aim.y)
+}
+
+// A search that tries many aims can work out the footprint once, and call this for each.
+pub fn lay_over(terrain: Terrain, patches: [Patch], aim: Aim) -> List<Touchdown> {
+  claim every spot: Spot {
+    result.count(it => it.spot == spot) == times_listed(patches, spot.x - aim.x, spot.y - aim.y)
+  }
+
+  claim every touchdown in result { touchdown.ground == terrain.ground_at(touchdown.spot) }
+  claim result.map(it => it.weight) == patches.map(it => it.weight)
+
+  patches.map(patch => {
+    spot = aim.plus(patch.east, patch.south)
+    Touchdown { spot, ground: terrain.ground_at(spot), weight: patch.weight }
+  })
+}
+
+pub fn total_weight(under: [Touchdown]) -> Int { under.sum(it => Int(it.weight)) }
+
+pub fn weight_on(under: [Touchdown], ground: Ground) -> Int {
+  under.sum(it => if it.ground == ground { Int(it.weight) } else { 0 })
+}
+
+// The chance of coming down on any ground that isn't known to be safe, rounded up.
+pub fn risk(under: [Touchdown]) -> PerMille {
+  require not under.is_empty()
+  spec total = under.sum(it => it.weight)
+  spec not_safe = under.sum(it => if it.ground != :safe { it.weight } else { 0 })
+  claim (result - 1) * total < 1000 * not_safe <= result * total
+
+  // Nobody is told that there's no risk while one cell is a hazard, or hasn't been surveyed.
+  claim (result == 0) == every touchdown in under { touchdown.ground == :safe }
+  claim 1000 * weight_on(under, :unsurveyed) <= result * total
+
+  whole = total_weight(under)
+  rounded_up(whole - weight_on(under, :safe), whole)
+}
+
+fn rounded_up(part: Int, whole: Int) -> Int {
+  require whole > 0
+  claim (result - 1) * whole < 1000 * part <= result * whole
+  claim result == per_mille(part, whole)
+
+  (1000 * part).ceil_div(whole)
+}
+
+pub data Share { key ground: Ground, cells: Int, chance: Int }
+
+// Sorts the cells into their classes. It rounds the running total and not each chance, so that the
+// hazards' chances add up to the risk, and all of them add up to 100%.
+pub fn breakdown(under: [Touchdown]) -> List<Share> {
+  require not under.is_empty()
+  claim every ground: Ground { result.count(share => share.ground == ground) == 1 }
+  claim every share in result { share.cells == under.count(it => it.ground == share.ground) }
+  claim result.sum(share => share.cells) == under.size
+  claim result.sum(share => share.chance) == 1000
+  claim every share in result {
+    if share.ground == :safe { share.chance == 1000 - risk(under) }
+  }
+
+  // Rounding moves no chance by as much as a tenth of a percent.
+  claim every share in result {
+    (share.chance * total_weight(under) - 1000 * weight_on(under, share.ground)).abs()
+      < total_weight(under)
+  }
+
+  proof classes_add_up(under)
+  steep = share_of(under, :steep)
+  crater = share_of(under, :crater)
+  boulders = share_of(under, :boulders)
+  slope = share_of(under, :slope)
+  unsurveyed = share_of(under, :unsurveyed)
+  safe = share_of(under, :safe)
+  prove steep.cells + crater.cells + boulders.cells + slope.cells + unsurveyed.cells + safe.cells
+    == under.size
+  prove steep.chance
+      + crater.chance
+      + boulders.chance
+      + slope.chance
+      + unsurveyed.chance
+      + safe.chance
+    == 1000
+  [steep, crater, boulders, slope, unsurveyed, safe]
+}
+
+fn share_of(under: [Touchdown], ground: Ground) -> Share {
+  require not under.is_empty()
+  spec total = total_weight(under)
+  spec start = weight_before(under, ground)
+  claim result.ground == ground and result.cells == under.count(it => it.ground == ground)
+  claim result.chance
+    == per_mille(start + weight_on(under, ground), total) - per_mille(start, total)
+  claim (result.chance * total - 1000 * weight_on(under, ground)).abs() < total
+
+  before = weight_before(under, ground)
+  whole = total_weight(under)
+  chance = rounded_up(before + weight_on(under, ground), whole) - rounded_up(before, whole)
+  Share { ground, cells: under.count(it => it.ground == ground), chance }
+}
+
+fn weight_before(under: [Touchdown], ground: Ground) -> Int {
+  under.sum(it => if Int(it.ground) < Int(ground) { Int(it.weight) } else { 0 })
+}
+
+// Nothing but the terrain and the placement can affect the risk.
+pub proof fn same_placement_same_risk(terrain: Terrain, first: Placement, second: Placement) {
+  require first == second
+  claim if risk(touchdowns(terrain, first)) returns chance {
+    risk(touchdowns(terrain, second)) == chance
+  }
+}
