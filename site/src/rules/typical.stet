@@ -1,0 +1,105 @@
+// How far the rover is likely to drive to one target. Only safe touchdowns count, since after any
+// other there may be no rover.
+import ./driving { Distances, meters_from }
+import ./grid { Spot }
+import ./oval { Weight }
+import ./risk { Touchdown }
+
+pub type Drive = unreachable | mostly_unreachable(percent_with_route: Int) | typical(Spread)
+
+// The median drive, and the drives that a tenth of the landings come under and over. `long` is none
+// if more than a tenth have no route.
+pub data Spread { short: Int, median: Int, long: Int?, percent_with_route: Int }
+
+pub fn Drive.median(self) -> Int? {
+  if self is :typical(spread) { spread.median } else { none }
+}
+
+data Start { meters: Int?, weight: Weight }
+
+fn weight_within(starts: [Start], limit: Int) -> Int {
+  starts.sum(start => if start.meters is some(meters) and meters <= limit {
+    Int(start.weight)
+  } else {
+    0
+  })
+}
+
+// The weight of the safe touchdowns that have a route of no more than this length.
+pub spec fn safe_weight_within(under: [Touchdown], distances: Distances, limit: Int) -> Int {
+  under.sum(it => {
+    if it.ground == :safe and meters_from(distances, it.spot) is some(meters) and meters <= limit {
+      Int(it.weight)
+    } else {
+      0
+    }
+  })
+}
+
+// A landing that has no route counts as the longest drive of all. Leaving those out would make a
+// site look better for each landing that it strands.
+pub fn drive(under: [Touchdown], distances: Distances) -> Drive {
+  spec safe = under.sum(it => if it.ground == :safe { Int(it.weight) } else { 0 })
+  claim (result is :unreachable) == every it in under {
+    it.ground != :safe or meters_from(distances, it.spot) is none
+  }
+
+  claim (result is :mostly_unreachable(_))
+    == (0 < 2 * safe_weight_within(under, distances, Int.max_value()) < safe)
+  claim if result is :typical(spread) {
+    2 * safe_weight_within(under, distances, spread.median) >= safe
+      and (spread.median == 0 or 2 * safe_weight_within(under, distances, spread.median - 1) < safe)
+  }
+
+  starts = under
+    .filter(it => it.ground == :safe)
+    .map(it => Start { meters: meters_from(distances, it.spot), weight: it.weight })
+  prove every limit: Int {
+    weight_within(starts, limit) == safe_weight_within(under, distances, limit)
+  }
+
+  with_route = weight_within(starts, Int.max_value())
+  if with_route == 0 { return :unreachable }
+
+  percent_with_route = 100 * with_route / starts.sum(start => Int(start.weight))
+  median = percentile(starts, 50) else return :mostly_unreachable(percent_with_route)
+  short = percentile(starts, 10) else panic("a tenth is less than a half")
+  :typical(Spread { short, median, long: percentile(starts, 90), percent_with_route })
+}
+
+// The shortest distance that this percent of the weight is within, found by halving.
+fn percentile(starts: [Start], percent: Int) -> Int? {
+  spec wanted = percent * starts.sum(start => Int(start.weight))
+  claim (result is none) == (100 * weight_within(starts, Int.max_value()) < wanted)
+  claim if result is some(meters) {
+    100 * weight_within(starts, meters) >= wanted
+      and (meters == 0 or 100 * weight_within(starts, meters - 1) < wanted)
+  }
+
+  needed = percent * starts.sum(start => Int(start.weight))
+  var low = 0, high = 0
+  for at, start in starts {
+    invariant high >= 0 and every earlier in starts[..at] { (earlier.meters else 0) <= high }
+
+    high = max(high, start.meters else 0)
+  }
+
+  prove weight_within(starts, high) == weight_within(starts, Int.max_value())
+  if 100 * weight_within(starts, high) < needed { return none }
+
+  while low < high {
+    invariant 0 <= low <= high and 100 * weight_within(starts, high) >= needed
+    invariant low == 0 or 100 * weight_within(starts, low - 1) < needed
+
+    middle = low + (high - low) / 2
+    if 100 * weight_within(starts, middle) >= needed { high = middle } else { low = middle + 1 }
+  }
+
+  low
+}
+
+// The likeliest safe touchdown that has a route, which is where the map draws one from.
+pub fn likeliest_start(under: [Touchdown], distances: Distances) -> Spot? {
+  starts = under.filter(it => it.ground == :safe and meters_from(distances, it.spot) is not none)
+  starts.max_by(it => it.weight)?.spot
+}
