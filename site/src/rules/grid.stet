@@ -38,3 +38,9 @@ pub fn Grid.set(edit self, spot: Spot, take value: T) {
 
   @lines[spot.y][spot.x] = value
 }
+
+pub fn Grid.at(self, spot: Spot) -> read T {
+  require @has(spot)
+
+  @lines[spot.y][spot.x]
+}
