@@ -51,7 +51,7 @@ fn is_nearer(a: Lead, b: Lead) -> Bool { a.meters < b.meters }
 pub fn distances_to(terrain: Terrain, target: Spot) -> Distances {
   claim is_complete(terrain, target, result)
 
-  var distances = Grid.filled<Int?>(terrain.cells.columns, terrain.cells.rows, none)
+  var distances = terrain.cells.blank()
   if not is_drivable(terrain, target) { return distances }
   distances.set(target, 0)
 

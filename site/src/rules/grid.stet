@@ -7,40 +7,39 @@ pub data Spot { x: Int, y: Int }
 
 pub fn Spot.plus(self, east: Int, south: Int) -> Spot { Spot { x: @x + east, y: @y + south } }
 
-pub type Grid<T> { pub readonly columns: Size, pub readonly rows: Size, lines: List<List<T>> }
-  claim @lines.size == @rows and every line in @lines { line.size == @columns }
-
-pub fn Grid.filled<T: Copy + Owned>(columns: Size, rows: Size, value: T) -> Grid<T> {
-  claim result.columns == columns and result.rows == rows
-  claim every spot: Spot {
-    if result.has(spot) { identical(result.get(spot), some(value)) }
-  }
-
-  Grid { columns, rows, lines: List.filled(rows, List.filled(columns, value)) }
-}
+pub data Grid<T> { rows: List<List<T>> }
 
 pub fn Grid.filled_by<T: Owned>(columns: Size, rows: Size, value_at: fn(Spot) -> T) -> Grid<T> {
-  lines = List.filled_by(rows, y => List.filled_by(columns, x => value_at(Spot { x, y })))
-  Grid { columns, rows, lines }
+  Grid { rows: List.filled_by(rows, y => List.filled_by(columns, x => value_at(Spot { x, y }))) }
 }
 
-pub fn Grid.has(self, spot: Spot) -> Bool { 0 <= spot.x < @columns and 0 <= spot.y < @rows }
+// A grid of the same shape, with nothing in its cells yet.
+pub fn Grid.blank(self) -> Grid<Int?> {
+  claim every spot: Spot { result.has(spot) == @has(spot) }
+  claim every spot: Spot { result.get(spot) is not some(some(_)) }
+
+  Grid { rows: @rows.map(row => List.filled<Int?>(row.size, none)) }
+}
+
+pub fn Grid.has(self, spot: Spot) -> Bool {
+  0 <= spot.y < @rows.size and 0 <= spot.x < @rows[spot.y].size
+}
 
 pub fn Grid.get(self, spot: Spot) -> read T? {
-  if @has(spot) { @lines[spot.y][spot.x] } else { none }
+  if @has(spot) { @rows[spot.y][spot.x] } else { none }
 }
 
 pub fn Grid.set(edit self, spot: Spot, take value: T) {
   require @has(spot)
-  claim @columns == old @columns and @rows == old @rows
+  claim every other: Spot { @has(other) == old @has(other) }
   claim identical(@get(spot), some(value))
   claim every other: Spot { other == spot or identical(@get(other), old @get(other)) }
 
-  @lines[spot.y][spot.x] = value
+  @rows[spot.y][spot.x] = value
 }
 
 pub fn Grid.at(self, spot: Spot) -> read T {
   require @has(spot)
 
-  @lines[spot.y][spot.x]
+  @rows[spot.y][spot.x]
 }

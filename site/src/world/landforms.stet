@@ -1,7 +1,10 @@
 // The shapes that the invented terrain is made of. Positions and sizes are in cells, and heights
 // are in meters.
+import ../rules/grid { Spot }
 
 pub data Point { x: F64, y: F64 }
+
+pub fn Point.middle_of(cell: Spot) -> Point { Point { x: F64(cell.x) + 0.5, y: F64(cell.y) + 0.5 } }
 
 pub fn Point.distance_to(self, other: Point) -> F64 {
   (east, south) = (other.x - @x, other.y - @y)

@@ -34,7 +34,7 @@ pub fn Landscape.invent(edit rng: Rng) -> Landscape {
 
   // A crater there could block the way into the basin or along the canyon, or break the mesa's
   // cliff.
-  craters = List.filled_by(80, _ => invent_crater(edit rng)).filter(crater => {
+  craters = List.filled_by(150, _ => invent_crater(edit rng)).filter(crater => {
     crater.center.distance_to(basin.inlet) > crater.reach() + 8.0
       and (crater.center.x - canyon.middle_at(crater.center.y)).abs() > crater.reach() + 6.0
       and crater.center.distance_to(mesas[0].center) > crater.reach() + mesas[0].radius + 4.0
@@ -69,7 +69,7 @@ fn invent_mesas(edit rng: Rng, x: F64) -> List<Mesa> {
 fn invent_crater(edit rng: Rng) -> Crater {
   Crater {
     center: any_point(edit rng),
-    radius: 1.2 + 6.0 * rng.float().powi(5),
+    radius: 1.2 + 5.5 * rng.float().powi(6),
     freshness: rng.float(),
   }
 }
@@ -86,18 +86,19 @@ fn Landscape.height_without_craters(self, point: Point) -> F64 {
     y: point.y + 2.4 * @noise(1, point, 20.0, octaves: 3),
   }
 
-  var height = 110.0 * @noise(2, point, 130.0, octaves: 4) + @hills_at(point)
+  var height = 110.0 * @noise(2, point, 130.0, octaves: 6) + @hills_at(point)
   height += @basin.height_at(near) + @canyon.height_at(near)
   for mesa in @mesas { height += mesa.height_at(near) }
   height
 }
 
 fn Landscape.hills_at(self, point: Point) -> F64 {
-  ruggedness = ease(0.25, 0.8, @noise(3, point, 120.0))
+  ruggedness = ease(0.15, 0.75, @noise(3, point, 120.0))
     * ease(1.1, 1.7, point.distance_to(@basin.center) / @basin.radius)
+    * ease(6.0, 24.0, (point.x - @canyon.middle_at(point.y)).abs())
     * ease(16.0, 30.0, point.distance_to(@mesas[0].center))
   if ruggedness == 0.0 { return 0.0 }
-  170.0 * ruggedness * (0.8 - @noise(4, point, 30.0, octaves: 3).abs())
+  200.0 * ruggedness * (0.8 - @noise(4, point, 30.0, octaves: 3).abs())
 }
 
 // The heights on a lattice with `detail` steps to a cell, including the map's far edges.
@@ -130,7 +131,7 @@ fn dig(edit heights: Grid<F64>, crater: Crater, detail: F64) {
 
 // The percent of the ground that rocks cover.
 pub fn Landscape.rocks_at(self, point: Point) -> F64 {
-  var rocks = 3.0 + 20.0 * ease(0.3, 0.7, @noise(5, point, 55.0, octaves: 3))
+  var rocks = 3.0 + 20.0 * ease(0.22, 0.62, @noise(5, point, 55.0, octaves: 3))
   for mesa in @mesas { rocks += mesa.rocks_at(point) }
   for crater in @craters {
     if (point.x - crater.center.x).abs() < crater.reach() { rocks += crater.rocks_at(point) }

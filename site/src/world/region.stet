@@ -37,10 +37,13 @@ const last_names: List<Text> = [
   "Planitia", "Terra", "Vallis", "Mensae", "Planum", "Chasma", "Fossae",
 ]
 
-pub fn Region.invent(number: RegionNumber) -> Region {
+export fn invent_region(number: RegionNumber) -> Region {
   var rng = random.new(number)
-  landscape = Landscape.invent(edit rng)
+  var landscape = Landscape.invent(edit rng)
   sites = Science.all.map(science => (science, place_of(science, landscape)))
+  landscape.craters.retain(
+    crater => sites.all(it => crater.center.distance_to(it.1) > crater.reach())
+  )
   terrain = survey(landscape, invent_gaps(edit rng, sites.map(it => it.1)))
   middle = rng.between(60, 120)
   Region {
@@ -96,7 +99,7 @@ fn invent_gaps(edit rng: Rng, targets: [Point]) -> List<Gap> {
 fn survey(landscape: Landscape, gaps: [Gap]) -> Terrain {
   heights = landscape.heights(1)
   cells = Grid.filled_by<Cell>(map_columns, map_rows, spot => {
-    point = Point { x: F64(spot.x) + 0.5, y: F64(spot.y) + 0.5 }
+    point = Point.middle_of(spot)
     if gaps.any(gap => gap.has(point)) { return :unsurveyed }
     :surveyed(Reading {
       slope: rounded_up(slope_of(heights, spot)),

@@ -13,12 +13,12 @@ fn count_cells(is_wanted: fn(Spot) -> Bool) -> Int {
 }
 
 test "a number always gives the same region, and the next number gives another" {
-  expect Region.invent(3).terrain == Region.invent(3).terrain
-  expect Region.invent(3).terrain != Region.invent(4).terrain
+  expect invent_region(3).terrain == invent_region(3).terrain
+  expect invent_region(3).terrain != invent_region(4).terrain
 }
 
 test "a region has every class of ground, and targets that a rover can stand on" {
-  region = Region.invent(each(1, 2, 3, 77, 9999))
+  region = invent_region(each(1, 2, 3, 77, 9999))
   for ground in Ground.all {
     expect count_cells(spot => region.terrain.ground_at(spot) == ground) > 200
   }
@@ -27,7 +27,7 @@ test "a region has every class of ground, and targets that a rover can stand on"
 }
 
 test "only the mesa's own top is within reach of its target" {
-  region = Region.invent(each(1, 2, 3, 77, 9999))
+  region = invent_region(each(1, 2, 3, 77, 9999))
   for target in region.targets {
     within_reach = count_cells(spot => meters_from(target.distances, spot) is not none)
     expect if target.science == :mesa { within_reach < 600 } else { within_reach > 20_000 }

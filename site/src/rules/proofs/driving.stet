@@ -1,7 +1,7 @@
 part of driving
 
 spec fn fits(terrain: Terrain, distances: Distances) -> Bool {
-  distances.columns == terrain.cells.columns and distances.rows == terrain.cells.rows
+  every spot: Spot { distances.has(spot) == terrain.cells.has(spot) }
 }
 
 // Each distance is the target's own, or comes by a step from a neighbor's.
