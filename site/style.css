@@ -1,9 +1,50 @@
 @import "stet/look";
+@import "./styles/map.css";
+@import "./styles/panel.css";
 
-@palette { color: #5fd4e8; gray: cool }
+@palette { color: #f0a35e; gray: cool }
 
-main { container-type: inline-size }
-.map { position: relative; width: 100cqw; aspect-ratio: 3 / 2; background: #a4765a }
-.map > * { position: absolute; inset: 0; width: 100%; height: 100% }
-.map path { opacity: .4 }
-.ground-steep { fill: red } .ground-crater { fill: violet } .ground-boulders { fill: cyan } .ground-slope { fill: yellow }
+:root {
+  color-scheme: dark;
+  --font-size: 15px;
+  --route: #ffffff;
+}
+
+/* Each class of ground has one color, on the map and in the lists. */
+.ground-steep { --ground: #ff4545 }
+.ground-crater { --ground: #c583ff }
+.ground-boulders { --ground: #41b6ff }
+.ground-slope { --ground: #ffd53d }
+.ground-unsurveyed { --ground: #8b92a3 }
+.ground-safe { --ground: #6fe0a0 }
+
+.page {
+  /* The map is as large as it can be while its controls stay in the window. */
+  max-width: max(66rem, (100dvh - 12.5rem) * 1.5 + 28rem);
+  margin-inline: auto;
+  padding: 0 1.25rem 3rem;
+}
+
+.page > header {
+  display: flex;
+  flex-wrap: wrap;
+  align-items: center;
+  gap: 0.5rem 1.5rem;
+  padding-block: 0.75rem;
+}
+
+h1 { font-size: 1.15rem }
+h2 { font-size: 1rem }
+
+main {
+  display: grid;
+  grid-template-columns: minmax(0, 1fr) 24rem;
+  gap: 1.5rem;
+}
+
+.chart { display: grid; gap: 0.7rem; align-content: start; min-width: 0 }
+
+@media (width < 60rem) {
+  .page { padding-inline: 0.75rem }
+  main { grid-template-columns: minmax(0, 1fr) }
+}

@@ -1,12 +1,22 @@
 import site
-import ./map/map { Map }
+import ./map/dragging
+import ./map/map { MapFrame }
+import ./panel/approach { Approach }
 import ./planner
 
 const config = site.Config { base: "./", wasm: ["site/src/world/region", "site/src/world/relief"] }
 
 view Page() {
-  <main class="dark">
-    <h1>{planner.region.name}</h1>
-    <Map/>
-  </main>
+  <div class="page dark" on.keydown.escape={dragging.cancel()}>
+    <header>
+      <h1>"Landing Ellipse Placer"</h1>
+      <h2>{planner.region.name}</h2>
+    </header>
+    <main>
+      <section class="chart" aria-label="Map">
+        <MapFrame/>
+        <Approach/>
+      </section>
+    </main>
+  </div>
 }

@@ -1,8 +1,8 @@
-import test_tabs { css, open_tab, wait }
+import test_tabs { css, open_tab }
 
 with test_tabs
 
 test "the page opens on the first region" {
   tab = open_tab("/")
-  expect tab.texts(css("h1")) == ["Tamarisk Terra"]
+  expect tab.texts(css("header h2")) == ["Tamarisk Terra"]
 }

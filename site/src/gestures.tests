@@ -1,0 +1,81 @@
+import test_tabs { css, open_blank_tab, open_tab }
+import ./app
+import ./steps { click_cell, drag_cells, is_aimed_at, point_at_cell, text_of }
+
+with test_tabs
+
+// The first region's oval starts at (146, 64) on a heading of 68°, and may turn from 38° to 98°.
+
+test "the oval is dragged by wherever it's held, and stays where it's dropped" {
+  tab = open_tab("/")
+  drag_cells(tab, (150, 66), (100, 96))
+  expect is_aimed_at(tab, 96, 94)
+  point_at_cell(tab, 20, 20)
+  expect is_aimed_at(tab, 96, 94)
+  drag_cells(tab, (100, 94), (0, 94))
+  expect is_aimed_at(tab, 0, 94)
+}
+
+test "a click on the ground aims there, and a drag over it doesn't" {
+  tab = open_tab("/")
+  drag_cells(tab, (30, 130), (60, 130))
+  expect is_aimed_at(tab, 146, 64)
+  click_cell(tab, 30, 130)
+  tab.press("right")
+  tab.press("shift+up")
+  expect is_aimed_at(tab, 31, 120)
+}
+
+test "either handle turns the oval, as far as the corridor allows" {
+  tab = open_tab("/")
+  drag_cells(tab, (181, 50), (186, 24))
+  expect text_of(tab, ".heading output") == "45°" and tab.value("Heading") == "45"
+  expect tab.attribute(css(".turned"), "transform") == "rotate(-45)"
+  drag_cells(tab, (119, 91), (100, 64))
+  expect text_of(tab, ".heading output") == "90°"
+  drag_cells(tab, (184, 64), (184, 100))
+  expect text_of(tab, ".heading output") == "98°" and is_aimed_at(tab, 146, 64)
+}
+
+test "Escape puts a dragged oval back, and ends the drag" {
+  tab = open_tab("/")
+  point_at_cell(tab, 146, 64)
+  tab.pointer_down()
+  point_at_cell(tab, 100, 100)
+  expect is_aimed_at(tab, 100, 100)
+  tab.press("escape")
+  point_at_cell(tab, 90, 90)
+  tab.pointer_up()
+  expect is_aimed_at(tab, 146, 64)
+}
+
+test "a second finger doesn't take the oval, and a canceled touch puts it back" {
+  tab = open_blank_tab()
+  tab.add_touch_screen()
+  tab.visit("/")
+  board = css("#board")
+  tab.finger_down(board, 146.0, 64.0)
+  tab.finger_move(board, 126.0, 74.0)
+  tab.finger_down(board, 120.0, 76.0, finger: 2)
+  tab.finger_move(board, 30.0, 30.0, finger: 2)
+  tab.finger_up(finger: 2)
+  expect is_aimed_at(tab, 126, 74)
+  tab.cancel_touch()
+  expect is_aimed_at(tab, 146, 64)
+}
+
+test "the oval follows the pointer on a map that's zoomed in" {
+  tab = open_tab("/")
+  tab.set_reduced_motion(true)
+  tab.click("Zoom in")
+  drag_cells(tab, (146, 64), (120, 80))
+  expect is_aimed_at(tab, 120, 80)
+}
+
+test "the slider turns the oval, and the lander sets its size" {
+  tab = open_tab("/")
+  tab.type("Heading", "90")
+  tab.click("Ballistic")
+  expect tab.attribute(css(".turned"), "transform") == "rotate(0)"
+  expect tab.attribute(css("#oval"), "rx") == "50" and tab.attribute(css("#oval"), "ry") == "16"
+}

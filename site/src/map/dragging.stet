@@ -1,0 +1,110 @@
+// What the pointer and the arrow keys do to the oval.
+import ../planner
+import ../rules/grid { Spot }
+import ../rules/placement { Placement, map_columns, map_rows }
+import ../world/landforms { Point }
+
+pub type Part = body | handle
+
+// `start` is where the pointer went down, and `before` is where the oval was then.
+data Drag { part: Part, pointer: Int, start: Point, before: Placement }
+
+// A press on the ground moves the oval there, unless it goes on to pan or pinch the map.
+data Tap { pointer: Int, spot: Spot, client_x: F64, client_y: F64 }
+const tap_slack = 6.0
+
+var pressed_part: Part? = none
+var drag: Drag? = none
+var tap: Tap? = none
+
+pub live is_dragging = @drag is not none
+
+fn point_of(event: PointerEvent) -> Point {
+  Point { x: event.x * F64(map_columns) / event.width, y: event.y * F64(map_rows) / event.height }
+}
+
+fn spot_of(event: PointerEvent) -> Spot {
+  point = point_of(event)
+  Spot { x: point.x.floor().to_int_clamped(), y: point.y.floor().to_int_clamped() }
+}
+
+// A part of the oval hears a press first, and then the map, which knows where that is in cells.
+pub fn press_part(part: Part) { @pressed_part = part }
+
+pub fn press_map(event: PointerEvent) {
+  part = @pressed_part
+  @pressed_part = none
+  if event.button != 0 { return }
+  if @drag is some(held) and held.pointer != event.id {
+    event.stop_propagation()
+  } else if part is some(pressed) {
+    // The frame would pan the map if it heard this.
+    event.stop_propagation()
+    @drag = Drag {
+      part: pressed,
+      pointer: event.id,
+      start: point_of(event),
+      before: planner.placement,
+    }
+  } else if @tap is some(first) and first.pointer != event.id {
+    @tap = none
+  } else {
+    @tap = Tap {
+      pointer: event.id,
+      spot: spot_of(event),
+      client_x: event.client_x,
+      client_y: event.client_y,
+    }
+  }
+}
+
+pub fn move(event: PointerEvent) {
+  held = @drag else return
+  if held.pointer != event.id { return }
+
+  point = point_of(event)
+  match held.part {
+    :body => planner.aim_at(
+      held.before.aim.plus(whole(point.x - held.start.x), whole(point.y - held.start.y))
+    )
+    :handle => {
+      aim = Point.middle_of(held.before.aim)
+      bearing = (point.x - aim.x).atan2(aim.y - point.y).to_degrees()
+      planner.turn_to(planner.plan.corridor.heading_along(whole(bearing)))
+    }
+  }
+}
+
+fn whole(number: F64) -> Int { number.round().to_int_clamped() }
+
+pub fn release(event: PointerEvent) {
+  if @drag?.pointer == event.id { @drag = none }
+  pressed = @tap.take() else return
+  slip = (event.client_x - pressed.client_x).hypot(event.client_y - pressed.client_y)
+  if pressed.pointer == event.id and slip <= tap_slack {
+    planner.aim_at(pressed.spot)
+    Window.focus("oval")
+  }
+}
+
+// Puts the oval back where the drag began.
+pub fn cancel() {
+  @tap = none
+  if @drag.take() is some(held) { planner.place(held.before) }
+}
+
+pub fn press_key(event: KeyEvent) {
+  if event.ctrl or event.alt or event.meta { return }
+
+  (east, south) = match event.key {
+    "ArrowLeft" => (-1, 0)
+    "ArrowRight" => (1, 0)
+    "ArrowUp" => (0, -1)
+    "ArrowDown" => (0, 1)
+    else => return
+  }
+
+  event.prevent_default()
+  cells = if event.shift { 10 } else { 1 }
+  planner.aim_at(planner.placement.aim.plus(east * cells, south * cells))
+}

@@ -1,0 +1,22 @@
+// What the page tests do to the map, and read back from it.
+import test_tabs { BrowserTab, css }
+
+// Moves the pointer to the middle of a cell.
+pub fn point_at_cell(tab: BrowserTab, x: Int, y: Int) {
+  tab.point_at(css("#board"), F64(x) + 0.5, F64(y) + 0.5)
+}
+
+pub fn drag_cells(tab: BrowserTab, from: (Int, Int), to: (Int, Int)) {
+  point_at_cell(tab, from.0, from.1)
+  tab.pointer_down()
+  point_at_cell(tab, to.0, to.1)
+  tab.pointer_up()
+}
+
+pub fn click_cell(tab: BrowserTab, x: Int, y: Int) { drag_cells(tab, (x, y), (x, y)) }
+
+pub fn is_aimed_at(tab: BrowserTab, x: Int, y: Int) -> Bool {
+  tab.attribute(css(".oval"), "transform") == "translate({x}.5 {y}.5)"
+}
+
+pub fn text_of(tab: BrowserTab, selector: Str) -> Text { tab.texts(css(selector)).join("|") }

@@ -1,0 +1,58 @@
+/* Lengths inside the map's SVG are in cells. */
+.map-frame {
+  container-type: inline-size;
+  overflow: hidden;
+  border-radius: var(--radius);
+  user-select: none;
+}
+
+.map {
+  /* Lines and markers keep their size on the screen as the map zooms. */
+  --size: 1;
+  --unit: calc(var(--size) / var(--zoom));
+  position: relative;
+  width: 100cqw;
+  aspect-ratio: 3 / 2;
+  background: #a4765a;
+}
+
+@container (width < 44rem) { .map { --size: 1.35 } }
+@container (width < 30rem) { .map { --size: 2 } }
+
+.map > * { position: absolute; inset: 0; width: 100%; height: 100% }
+
+/* The board is redrawn all through a drag, so it has a layer of its own. */
+#board { will-change: transform; cursor: crosshair; touch-action: none }
+.marker { scale: var(--unit) }
+
+.map text {
+  fill: white;
+  font-size: 3.3px;
+  font-weight: 600;
+  text-anchor: middle;
+  stroke: #17110fd9;
+  stroke-width: 0.8px;
+  stroke-linejoin: round;
+  paint-order: stroke;
+}
+
+.hazards path { fill: var(--ground); opacity: 0.36 }
+.gaps path { fill: url(#hatch) }
+.counted path { fill: var(--ground); opacity: 0.85 }
+.counted .ground-safe { opacity: 0.26 }
+.counted .ground-unsurveyed { opacity: 0.55 }
+
+.oval, .scale-bar { fill: none; stroke: white; stroke-width: calc(0.3px * var(--unit)) }
+.oval .casing { stroke: #17110f99; stroke-width: calc(1.1px * var(--unit)) }
+.oval .ring { stroke-width: calc(0.2px * var(--unit)); stroke-dasharray: 0.8 0.8; opacity: 0.8 }
+.oval .corridor { stroke-width: calc(1.5px * var(--unit)); stroke-linecap: round; opacity: 0.35 }
+
+#oval { fill: transparent; stroke-width: calc(0.5px * var(--unit)); outline: none }
+#oval:focus-visible { stroke-width: calc(1px * var(--unit)) }
+#oval, .handle { cursor: grab }
+.dragging :is(#board, #oval, .handle) { cursor: grabbing }
+
+.handle circle { fill: white; stroke: #17110f99; stroke-width: 0.3px }
+.handle .reach { fill: transparent; stroke: none }
+.handle:hover .reach { fill: #ffffff40 }
+.handle path { stroke: #17110f; stroke-width: 0.55px; stroke-linecap: round; stroke-linejoin: round }
