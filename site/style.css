@@ -33,8 +33,9 @@
   padding-block: 0.75rem;
 }
 
-h1 { font-size: 1.15rem }
-h2 { font-size: 1rem }
+h1 { font-size: 1.15rem; margin: 0 }
+h2 { font-size: 1.05rem; margin: 0 }
+h2 small { display: block; color: var(--muted-foreground); font-size: 0.85rem; font-weight: 400; letter-spacing: 0 }
 
 main {
   display: grid;

@@ -2,6 +2,7 @@ import site
 import ./map/dragging
 import ./map/map { MapFrame }
 import ./panel/approach { Approach }
+import ./panel/risk_card { RiskCard }
 import ./planner
 
 const config = site.Config { base: "./", wasm: ["site/src/world/region", "site/src/world/relief"] }
@@ -17,6 +18,9 @@ view Page() {
         <MapFrame/>
         <Approach/>
       </section>
+      <aside>
+        <RiskCard/>
+      </aside>
     </main>
   </div>
 }

@@ -2,7 +2,7 @@
 import ./rules/grid { Spot }
 import ./rules/oval { Lander }
 import ./rules/placement { Placement, Plan }
-import ./rules/risk { touchdowns }
+import ./rules/risk as risks { touchdowns }
 import ./world/region { Region, invent_region }
 
 pub var region = invent_region(1)
@@ -10,6 +10,7 @@ pub var plan = first_plan(@region)
 
 pub live placement = @plan.placement
 pub live under = touchdowns(@region.terrain, @placement)
+pub live risk = risks.risk(@under)
 
 // The oval starts out between the canyon and the basin.
 fn first_plan(place: Region) -> Plan {

@@ -5,3 +5,23 @@
 .heading p { display: flex; justify-content: space-between; align-items: baseline }
 .heading output { font-weight: 600; font-variant-numeric: tabular-nums }
 .heading input { display: block; width: 100% }
+
+aside { display: grid; gap: 0.9rem; align-content: start; font-variant-numeric: tabular-nums }
+aside section { display: grid; gap: 0.5rem; margin: 0 }
+aside :is(ul, li, p) { margin: 0; padding: 0; list-style: none }
+aside small { color: var(--muted-foreground) }
+
+.headline { display: flex; justify-content: space-between; align-items: center; gap: 0.5rem }
+.headline output { font-size: 1.5rem; font-weight: 650; line-height: 1; white-space: nowrap }
+.risk .headline output { font-size: 2.2rem; letter-spacing: -0.03em }
+
+.meter { display: flex; gap: 2px; height: 0.6rem; border-radius: 0.3rem; overflow: hidden }
+.meter span { min-width: 2px; background: var(--ground) }
+
+.shares li { display: grid; grid-template-columns: auto 1fr auto 3.4rem; align-items: center; gap: 0.55rem; line-height: 1.55 }
+.shares li::before { content: ""; width: 0.7rem; height: 0.7rem; border-radius: 2px; background: var(--ground) }
+.shares .ground-unsurveyed::before { background: repeating-linear-gradient(135deg, var(--ground) 0 2px, #23252c 2px 4px) }
+.shares .chance { text-align: end; font-weight: 600 }
+.shares .absent { color: var(--muted-foreground) }
+.shares .absent .chance { font-weight: 400 }
+.whole { display: flex; justify-content: space-between }
