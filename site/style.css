@@ -7,7 +7,8 @@
 :root {
   color-scheme: dark;
   --font-size: 15px;
-  --route: #ffffff;
+  --route: #a9fff0;
+  --alarm: #ff9d94;
 }
 
 /* Each class of ground has one color, on the map and in the lists. */

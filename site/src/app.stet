@@ -2,6 +2,7 @@ import site
 import ./map/dragging
 import ./map/map { MapFrame }
 import ./panel/approach { Approach }
+import ./panel/drive_card { DriveCard }
 import ./panel/risk_card { RiskCard }
 import ./planner
 
@@ -20,6 +21,7 @@ view Page() {
       </section>
       <aside>
         <RiskCard/>
+        <DriveCard/>
       </aside>
     </main>
   </div>

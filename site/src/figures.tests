@@ -1,6 +1,6 @@
 import test_tabs { BrowserTab, css, open_tab }
 import ./app
-import ./model { figure, hits, percent_on }
+import ./model { figure, hits, km_at, percent_on }
 import ./rules/terrain { Ground }
 import ./steps { click_cell, drag_cells, text_of }
 import ./world/region { invent_region }
@@ -55,4 +55,63 @@ test "a placement gives the same figures however it was reached" {
   tab.click("Guided")
   tab.type("Heading", "68")
   expect text_of(tab, "aside") == before
+}
+
+test "each drive, its range and their mean match the plain model" {
+  tab = open_tab("/")
+  tab.type("Heading", "90")
+  region = invent_region(1)
+  expected = hits(region.terrain, 146, 64)
+  var total = 0.0
+  for target in region.targets[..4] {
+    row = ".drives .target-{target.science.name}"
+    [short, median, long] = [0.1, 0.5, 0.9].map(
+      share => km_at(expected, target.distances, share) else panic("no route")
+    ) else panic("there are three")
+    (from, to) = text_of(tab, "{row} .note").cut_text(" to ")
+    expect figure(text_of(tab, "{row} strong")).is_near(median, 0.07)
+    expect figure(from).is_near(short, 0.07) and figure(to else "").is_near(long, 0.07)
+    total += median
+  }
+
+  expect figure(text_of(tab, ".drives output")).is_near(total / 4.0, 0.07)
+  expect text_of(tab, ".drives h2 small") == "Mean for the 4 in reach, of 5 ticked"
+}
+
+test "the mesa is unreachable from the plain, and the plain from the mesa" {
+  tab = open_tab("/")
+  expect text_of(tab, ".drives .target-mesa strong") == "Unreachable"
+  expect text_of(tab, ".drives .target-mesa .note")
+    == "Cut off by steep slopes or unsurveyed ground"
+  expect text_of(tab, ".map .cut-off text") == "Mesa caprock|unreachable"
+  expect tab.count(css(".routes .target-mesa")) == 0
+
+  tab.click("Precision")
+  mesa = invent_region(1).targets[4].spot
+  click_cell(tab, mesa.x, mesa.y)
+  expect figure(text_of(tab, ".drives .target-mesa strong")) < 1.0
+  expect text_of(tab, ".drives .target-lava strong") == "Mostly unreachable"
+  expect tab.count(css(".routes .target-mesa")) == 1 and tab.count(css(".routes .target-lava")) == 0
+}
+
+test "a route runs from the aim point to its target" {
+  tab = open_tab("/")
+  for target in invent_region(1).targets[..4] {
+    points = tab.attribute(css(".routes .target-{target.science.name}"), "points") else ""
+    expect points.starts_with("146.5,64.5 ")
+      and points.ends_with(" {target.spot.x}.5,{target.spot.y}.5")
+  }
+}
+
+test "only ticked targets count toward the typical drive" {
+  tab = open_tab("/")
+  for label in ["Lakebed clays", "Hot spring", "Lava outcrop"] { tab.click(label) }
+  expect text_of(tab, ".drives output") == text_of(tab, ".drives .target-canyon strong")
+  expect tab.count(css(".routes .casing")) == 1
+  tab.click("Canyon strata")
+  expect text_of(tab, ".drives .headline :is(small, output)") == "No ticked target is in reach|None"
+  tab.click("Mesa caprock")
+  expect tab.is_visible("Tick the targets that matter")
+  tab.click("Hot spring")
+  expect text_of(tab, ".drives output") == text_of(tab, ".drives .target-spring strong")
 }

@@ -1,5 +1,6 @@
 // A slow, plain way to get the page's figures, which shares no arithmetic with it. It only handles
 // the guided lander flying due east.
+import ./rules/driving { Distances, meters_from }
 import ./rules/grid { Spot }
 import ./rules/terrain { Ground, Terrain }
 
@@ -22,6 +23,18 @@ pub fn hits(terrain: Terrain, x: Int, y: Int) -> List<Hit> {
 
 pub fn percent_on(all: [Hit], ground: Ground) -> F64 {
   100.0 * all.filter(it => it.ground == ground).sum(it => it.density) / all.sum(it => it.density)
+}
+
+// Sorts the safe hits by their drive, and walks up to this share of them.
+pub fn km_at(all: [Hit], distances: Distances, share: F64) -> F64? {
+  safe = all.filter(it => it.ground == :safe).sorted_by(it => meters_from(distances, it.spot) else 9_999_999)
+  var left = share * safe.sum(it => it.density)
+  for hit in safe {
+    left -= hit.density
+    if left <= 0.0 { return F64(try meters_from(distances, hit.spot)) / 1000.0 }
+  }
+
+  none
 }
 
 // The number in a text such as "12.5%" or "3.1 km".

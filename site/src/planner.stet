@@ -1,16 +1,41 @@
-// The page's state: the region, and the oval's place in it. Every figure is derived from those two.
+// The page's state: the region, the oval's place in it, and the targets that matter. Every figure is derived from those.
 import ./rules/grid { Spot }
 import ./rules/oval { Lander }
 import ./rules/placement { Placement, Plan }
-import ./rules/risk as risks { touchdowns }
-import ./world/region { Region, invent_region }
+import ./rules/risk as risks { Touchdown, touchdowns }
+import ./rules/score { Score }
+import ./rules/typical { Drive, drive }
+import ./world/region { Region, Science, invent_region }
 
 pub var region = invent_region(1)
 pub var plan = first_plan(@region)
+var left_out: List<Science> = []
 
 pub live placement = @plan.placement
 pub live under = touchdowns(@region.terrain, @placement)
 pub live risk = risks.risk(@under)
+pub live drives = drives_from(@under)
+pub live score = score_with(@risk, @drives)
+
+fn drives_from(cells: [Touchdown]) -> List<Drive> {
+  @region.targets.map(target => drive(cells, target.distances))
+}
+
+fn score_with(chance: Int, all_drives: [Drive]) -> Score {
+  var medians = List<Int?>()
+  for i, target in @region.targets {
+    if is_wanted(target.science) { medians.push(all_drives[i].median()) }
+  }
+
+  Score { risk: chance, drives: medians }
+}
+
+pub fn is_wanted(science: Science) -> Bool { not @left_out.has(science) }
+
+pub fn want(science: Science, is_ticked: Bool) {
+  @left_out.retain(other => other != science)
+  if not is_ticked { @left_out.push(science) }
+}
 
 // The oval starts out between the canyon and the basin.
 fn first_plan(place: Region) -> Plan {

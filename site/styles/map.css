@@ -56,3 +56,12 @@
 .handle .reach { fill: transparent; stroke: none }
 .handle:hover .reach { fill: #ffffff40 }
 .handle path { stroke: #17110f; stroke-width: 0.55px; stroke-linecap: round; stroke-linejoin: round }
+
+.routes, .target, .scale-bar { pointer-events: none }
+.routes { fill: none; stroke: var(--route); stroke-width: calc(0.4px * var(--unit)); stroke-linejoin: round }
+.routes .casing { stroke: #17110f80; stroke-width: calc(0.95px * var(--unit)) }
+
+.target path { fill: var(--route); stroke: #17110f; stroke-width: 0.5px }
+.target.cut-off path { fill: #17110f; stroke: var(--alarm) }
+.target.left-out { opacity: 0.5 }
+.map text.warning { fill: var(--alarm); font-size: 2.9px }

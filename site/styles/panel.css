@@ -25,3 +25,18 @@ aside small { color: var(--muted-foreground) }
 .shares .absent { color: var(--muted-foreground) }
 .shares .absent .chance { font-weight: 400 }
 .whole { display: flex; justify-content: space-between }
+
+.drives { padding-top: 0.9rem; border-top: 1px solid var(--border) }
+.drives ul { display: grid; gap: 0.3rem }
+.drives li { display: grid; grid-template-columns: 1fr 7rem; align-items: center; column-gap: 0.5rem; line-height: 1.35 }
+.drives label { font-weight: 400 }
+.drives strong { justify-self: end; white-space: nowrap }
+.drives .note { text-align: end }
+.drives .note.wide { grid-column: 1 / -1; margin-left: 1.65rem; text-align: start }
+.drives .cut-off strong { color: var(--alarm) }
+.drives .left-out > :not(label) { opacity: 0.55 }
+
+.bar { position: relative; height: 2px; margin-left: 1.65rem; background: var(--border) }
+.bar span { position: absolute; top: 50%; translate: 0 -50%; border-radius: 1rem; background: var(--route) }
+.bar .range { height: 6px; opacity: 0.4 }
+.bar .median { width: 3px; height: 11px; margin-left: -1.5px }

@@ -6,6 +6,7 @@ import ./backdrop { Backdrop }
 import ./dragging
 import ./oval_layer { CountedCells, Oval }
 import ./overlays { Overlay }
+import ./target_layer { Routes, Targets }
 
 pub view MapFrame() {
   var zoom = Zoom.new()
@@ -28,7 +29,9 @@ pub view MapFrame() {
           on.pointermove={dragging.move(event)}
         >
           <CountedCells/>
+          <Routes/>
           <Oval/>
+          <Targets/>
           <ScaleBar/>
         </svg>
       </div>

@@ -98,8 +98,8 @@ fn percentile(starts: [Start], percent: Int) -> Int? {
   low
 }
 
-// The likeliest safe touchdown that has a route, which is where the map draws one from.
-pub fn likeliest_start(under: [Touchdown], distances: Distances) -> Spot? {
+// Where the map draws a route from: the safe touchdown with one that's nearest to the aim point.
+pub fn start_near(aim: Spot, under: [Touchdown], distances: Distances) -> Spot? {
   starts = under.filter(it => it.ground == :safe and meters_from(distances, it.spot) is not none)
-  starts.max_by(it => it.weight)?.spot
+  starts.min_by(it => (it.spot.x - aim.x).pow(2) + (it.spot.y - aim.y).pow(2))?.spot
 }

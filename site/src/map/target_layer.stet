@@ -1,0 +1,42 @@
+// The science targets, and the rover's routes to them.
+import ../planner
+import ../rules/driving { route }
+import ../rules/typical { start_near }
+import ../world/region { Target }
+
+pub view Routes() {
+  <g class="routes">
+    for i, target in planner.region.targets key i {
+      if planner.is_wanted(target.science) and planner.drives[i] is :typical(_) {
+        points = route_to(target)
+        <polyline class="casing" points={points}/>
+        <polyline class="target-{target.science.name}" points={points}/>
+      }
+    }
+  </g>
+}
+
+fn route_to(target: Target) -> Text {
+  start = start_near(planner.placement.aim, planner.under, target.distances) else return ""
+  cells = route(planner.region.terrain, target.spot, target.distances, start)
+  cells.map(cell => "{cell.x}.5,{cell.y}.5").join(" ")
+}
+
+pub view Targets() {
+  for i, target in planner.region.targets key i {
+    is_cut_off = planner.drives[i] is :unreachable
+    <g
+      class="target target-{target.science.name}"
+      class.left-out={not planner.is_wanted(target.science)}
+      class.cut-off={is_cut_off}
+      transform="translate({target.spot.x}.5 {target.spot.y}.5)"
+      aria-hidden="true"
+    >
+      <g class="marker">
+        <path d="M0 -2.3L2.3 0L0 2.3L-2.3 0Z"/>
+        <text y="-3.6">{target.science.label}</text>
+        if is_cut_off { <text class="warning" y="5.6">"unreachable"</text> }
+      </g>
+    </g>
+  }
+}

@@ -1,0 +1,78 @@
+// How far the rover would drive to each science target.
+import ../planner
+import ../rules/typical { Drive, Spread }
+import ../words { km, km_figure }
+import ../world/region { Science }
+
+// The distance that a whole bar stands for.
+const bar_meters = 25_000
+
+pub view DriveCard() {
+  <section class="drives" aria-labelledby="drive-title">
+    <div class="headline">
+      <h2 id="drive-title">"Typical drive"<small>{summary()}</small></h2>
+      <output>if planner.score.drive() is some(meters) { {km(meters)} } else { "None" }</output>
+    </div>
+    <ul>
+      for i, target in planner.region.targets key i {
+        <TargetRow science={target.science} drive={planner.drives[i]}/>
+      }
+    </ul>
+  </section>
+}
+
+fn summary() -> Text {
+  (reached, ticked) = (planner.score.targets_reached(), planner.score.drives.size)
+  if ticked == 0 { return "Tick the targets that matter" }
+  if reached == 0 { return "No ticked target is in reach" }
+  "Mean for the {reached} in reach, of {ticked} ticked"
+}
+
+view TargetRow(science: Science, drive: Drive) {
+  <li class="target-{science.name}" class.left-out={not planner.is_wanted(science)} class.cut-off={drive is not :typical(_)}>
+    <label>
+      <input type="checkbox" checked={planner.is_wanted(science)} on.change={planner.want(science, checked)}/>
+      {science.label}
+    </label>
+    match drive {
+      :typical(spread) => {
+        <strong>{km(spread.median)}</strong>
+        <Bar spread={spread}/>
+        <small class="note">{range_of(spread)}</small>
+      }
+      :mostly_unreachable(percent) => {
+        <strong>"Mostly unreachable"</strong>
+        <small class="note wide">"Only {share(percent)} of safe landings have a route"</small>
+      }
+      :unreachable => {
+        <strong>"Unreachable"</strong>
+        <small class="note wide">
+          if planner.under.all(it => it.ground != :safe) {
+            "The oval has no safe ground to start from"
+          } else {
+            "Cut off by steep slopes or unsurveyed ground"
+          }
+        </small>
+      }
+    }
+  </li>
+}
+
+fn share(percent: Int) -> Text { if percent == 0 { "<1%" } else { "{percent}%" } }
+
+fn range_of(spread: Spread) -> Text {
+  if spread.percent_with_route == 100 and spread.long is some(long) {
+    "{km_figure(spread.short)} to {km(long)}"
+  } else {
+    "{100 - spread.percent_with_route}% are cut off"
+  }
+}
+
+view Bar(spread: Spread) {
+  <div class="bar" aria-hidden="true">
+    <span class="range" style.left="{along(spread.short)}%" style.right="{100.0 - along(spread.long else bar_meters)}%"></span>
+    <span class="median" style.left="{along(spread.median)}%"></span>
+  </div>
+}
+
+fn along(meters: Int) -> F64 { 100.0 * F64(min(meters, bar_meters)) / F64(bar_meters) }
