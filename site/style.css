@@ -31,12 +31,20 @@
   flex-wrap: wrap;
   align-items: center;
   gap: 0.5rem 1.5rem;
-  padding-block: 0.75rem;
+  padding-block: 0.55rem;
 }
 
 h1 { font-size: 1.15rem; margin: 0 }
 h2 { font-size: 1.05rem; margin: 0 }
 h2 small { display: block; color: var(--muted-foreground); font-size: 0.85rem; font-weight: 400; letter-spacing: 0 }
+
+h1 { display: flex; align-items: center; gap: 0.5rem }
+h1 svg { width: 1.9rem; fill: none; stroke: var(--primary); stroke-width: 1.6px }
+h1 circle { fill: var(--primary); stroke: none }
+
+.region { display: flex; align-items: center }
+.region h2 { min-width: 13rem; font-size: 1rem; text-align: center }
+.region small { display: inline }
 
 main {
   display: grid;

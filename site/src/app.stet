@@ -1,19 +1,17 @@
 import site
+import widgets/toasts
 import ./map/dragging
 import ./map/map { MapFrame }
+import ./masthead { Masthead }
 import ./panel/approach { Approach }
 import ./panel/drive_card { DriveCard }
 import ./panel/risk_card { RiskCard }
-import ./planner
 
 const config = site.Config { base: "./", wasm: ["site/src/world/region", "site/src/world/relief"] }
 
 view Page() {
   <div class="page dark" on.keydown.escape={dragging.cancel()}>
-    <header>
-      <h1>"Landing Ellipse Placer"</h1>
-      <h2>{planner.region.name}</h2>
-    </header>
+    <Masthead/>
     <main>
       <section class="chart" aria-label="Map">
         <MapFrame/>
@@ -24,5 +22,6 @@ view Page() {
         <DriveCard/>
       </aside>
     </main>
+    <toasts.ToastList/>
   </div>
 }

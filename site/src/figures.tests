@@ -14,11 +14,8 @@ fn cells_drawn(tab: BrowserTab, selector: Str) -> Int {
 }
 
 test "the risk, each class and the cells that are drawn match the plain model" {
-  tab = open_tab("/")
-  tab.type("Heading", "90")
-
   // This oval has some of every class under it.
-  click_cell(tab, 40, 60)
+  tab = open_tab("/?x=40&y=60&heading=90")
   expected = hits(invent_region(1).terrain, 40, 60)
   expect figure(text_of(tab, ".risk output")).is_near(100.0 - percent_on(expected, :safe), 0.15)
   expect text_of(tab, ".whole small")
@@ -34,9 +31,7 @@ test "the risk, each class and the cells that are drawn match the plain model" {
 }
 
 test "an oval in the map's corner is nearly three quarters unsurveyed" {
-  tab = open_tab("/")
-  tab.type("Heading", "90")
-  click_cell(tab, 0, 0)
+  tab = open_tab("/?x=0&y=0&heading=90")
 
   // The middle row and column are on the map, which leaves 1 - 0.519 × 0.550 = 71.45% off it.
   expect text_of(tab, ".shares .ground-unsurveyed .chance") == "71.5%"
@@ -86,9 +81,8 @@ test "the mesa is unreachable from the plain, and the plain from the mesa" {
   expect text_of(tab, ".map .cut-off text") == "Mesa caprock|unreachable"
   expect tab.count(css(".routes .target-mesa")) == 0
 
-  tab.click("Precision")
   mesa = invent_region(1).targets[4].spot
-  click_cell(tab, mesa.x, mesa.y)
+  tab.visit("/?lander=precision&x={mesa.x}&y={mesa.y}")
   expect figure(text_of(tab, ".drives .target-mesa strong")) < 1.0
   expect text_of(tab, ".drives .target-lava strong") == "Mostly unreachable"
   expect tab.count(css(".routes .target-mesa")) == 1 and tab.count(css(".routes .target-lava")) == 0

@@ -27,7 +27,9 @@ pub fn percent_on(all: [Hit], ground: Ground) -> F64 {
 
 // Sorts the safe hits by their drive, and walks up to this share of them.
 pub fn km_at(all: [Hit], distances: Distances, share: F64) -> F64? {
-  safe = all.filter(it => it.ground == :safe).sorted_by(it => meters_from(distances, it.spot) else 9_999_999)
+  safe = all
+    .filter(it => it.ground == :safe)
+    .sorted_by(it => meters_from(distances, it.spot) else 9_999_999)
   var left = share * safe.sum(it => it.density)
   for hit in safe {
     left -= hit.density

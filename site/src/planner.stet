@@ -1,14 +1,16 @@
-// The page's state: the region, the oval's place in it, and the targets that matter. Every figure is derived from those.
+// The page's state: the region, the oval's place in it, and the targets that matter. Every figure
+// is derived from those.
+import ./link
 import ./rules/grid { Spot }
 import ./rules/oval { Lander }
 import ./rules/placement { Placement, Plan }
 import ./rules/risk as risks { Touchdown, touchdowns }
 import ./rules/score { Score }
 import ./rules/typical { Drive, drive }
-import ./world/region { Region, Science, invent_region }
+import ./world/region { Region, RegionNumber, Science, invent_region }
 
-pub var region = invent_region(1)
-pub var plan = first_plan(@region)
+pub var region = invent_region(link.linked_region())
+pub var plan = link.linked_plan(first_plan(@region))
 var left_out: List<Science> = []
 
 pub live placement = @plan.placement
@@ -42,6 +44,20 @@ fn first_plan(place: Region) -> Plan {
   x = (0.5 * (place.landscape.canyon.x + place.landscape.basin.center.x)).to_int_clamped(0, 239)
   heading = place.corridor.middle()
   Plan(place.corridor, Placement { lander: :guided, aim: Spot { x, y: 64 }, heading })
+}
+
+// A browser limits how often the address may change, so this waits for the oval to rest.
+task keep_address {
+  restart on @region.number, @placement
+
+  await sleep(200ms)
+  link.write_address(@region.number, @placement)
+}
+
+pub fn open_region(number: RegionNumber) {
+  lander = @placement.lander
+  @region = invent_region(number)
+  @plan = first_plan(@region).flown_by(lander)
 }
 
 pub fn place(wanted: Placement) { @plan = Plan(@region.corridor, wanted) }

@@ -11,7 +11,9 @@ pub view DriveCard() {
   <section class="drives" aria-labelledby="drive-title">
     <div class="headline">
       <h2 id="drive-title">"Typical drive"<small>{summary()}</small></h2>
-      <output>if planner.score.drive() is some(meters) { {km(meters)} } else { "None" }</output>
+      <output>
+        if planner.score.drive() is some(meters) { {km(meters)} } else { "None" }
+      </output>
     </div>
     <ul>
       for i, target in planner.region.targets key i {
@@ -29,9 +31,17 @@ fn summary() -> Text {
 }
 
 view TargetRow(science: Science, drive: Drive) {
-  <li class="target-{science.name}" class.left-out={not planner.is_wanted(science)} class.cut-off={drive is not :typical(_)}>
+  <li
+    class="target-{science.name}"
+    class.left-out={not planner.is_wanted(science)}
+    class.cut-off={drive is not :typical(_)}
+  >
     <label>
-      <input type="checkbox" checked={planner.is_wanted(science)} on.change={planner.want(science, checked)}/>
+      <input
+        type="checkbox"
+        checked={planner.is_wanted(science)}
+        on.change={planner.want(science, checked)}
+      />
       {science.label}
     </label>
     match drive {
@@ -58,7 +68,9 @@ view TargetRow(science: Science, drive: Drive) {
   </li>
 }
 
-fn share(percent: Int) -> Text { if percent == 0 { "<1%" } else { "{percent}%" } }
+fn share(percent: Int) -> Text {
+  if percent == 0 { "<1%" } else { "{percent}%" }
+}
 
 fn range_of(spread: Spread) -> Text {
   if spread.percent_with_route == 100 and spread.long is some(long) {
@@ -70,7 +82,11 @@ fn range_of(spread: Spread) -> Text {
 
 view Bar(spread: Spread) {
   <div class="bar" aria-hidden="true">
-    <span class="range" style.left="{along(spread.short)}%" style.right="{100.0 - along(spread.long else bar_meters)}%"></span>
+    <span
+      class="range"
+      style.left="{along(spread.short)}%"
+      style.right="{100.0 - along(spread.long else bar_meters)}%"
+    ></span>
     <span class="median" style.left="{along(spread.median)}%"></span>
   </div>
 }

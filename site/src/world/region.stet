@@ -7,7 +7,8 @@ import ../rules/terrain { Cell, Reading, Terrain }
 import ./landforms { Gap, Point }
 import ./landscape { Landscape, any_point, between }
 
-pub type RegionNumber = Int where 1 <= it <= 9999, "Choose a region from 1 to 9999."
+pub const last_region = 9999
+pub type RegionNumber = Int where 1 <= it <= last_region
 
 pub table Science | label: Str {
   lakebed         | "Lakebed clays"

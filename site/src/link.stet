@@ -1,0 +1,24 @@
+// The page's address holds the region and the placement, so a reload or a shared link brings back
+// the same figures. Whatever is missing from an address, or can't be read, is left as it would
+// start.
+import router
+import ./rules/grid { Spot }
+import ./rules/oval { Lander }
+import ./rules/placement { Placement, Plan }
+import ./world/region { RegionNumber }
+
+fn number_in(name: Str) -> Int? { (try router.query(name)).to_int() }
+
+pub fn linked_region() -> RegionNumber { RegionNumber.of(number_in("region") else 1) else 1 }
+
+pub fn linked_plan(usual: Plan) -> Plan {
+  start = usual.placement
+  usual.flown_by(Lander.from_name(router.query("lander") else "") else start.lander)
+    .aimed_at(Spot { x: number_in("x") else start.aim.x, y: number_in("y") else start.aim.y })
+    .turned_to(number_in("heading") else start.heading)
+}
+
+pub fn write_address(region: RegionNumber, placement: Placement) {
+  Placement { lander, aim, heading } = placement
+  router.replace("?region={region}&lander={lander.name}&x={aim.x}&y={aim.y}&heading={heading}")
+}

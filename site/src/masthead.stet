@@ -1,0 +1,63 @@
+// The bar along the top, with the choice of region.
+import browser
+import icons { Icon }
+import widgets/toasts
+import ./link
+import ./planner
+import ./world/region { RegionNumber, last_region }
+
+pub view Masthead() {
+  <header>
+    <h1>
+      <svg viewBox="-12 -8 24 16" aria-hidden="true">
+        <ellipse rx="11" ry="4.6" transform="rotate(-25)"/>
+        <circle r="1.6"/>
+      </svg>
+      "Landing Ellipse Placer"
+    </h1>
+    <RegionPicker/>
+    <div class="row end">
+      <button class="ghost" on.click={await copy_link()}>
+        <Icon name={icons.link}/>"Copy link"
+      </button>
+    </div>
+  </header>
+}
+
+view RegionPicker() {
+  live number = planner.region.number
+
+  <div class="region" role="group" aria-label="Region">
+    <button
+      class="ghost icon"
+      aria-label="Previous region"
+      disabled={@number == 1}
+      on.click={step_region(-1)}
+    >
+      <Icon name={icons.chevron_left}/>
+    </button>
+    <h2>"{planner.region.name} "<small>"Region {@number}"</small></h2>
+    <button
+      class="ghost icon"
+      aria-label="Next region"
+      disabled={@number == last_region}
+      on.click={step_region(1)}
+    >
+      <Icon name={icons.chevron_right}/>
+    </button>
+  </div>
+}
+
+fn step_region(step: Int) {
+  if RegionNumber.of(planner.region.number + step) is some(number) { planner.open_region(number) }
+}
+
+fn copy_link() {
+  link.write_address(planner.region.number, planner.placement)
+  await next_draw()
+  if await Clipboard.write(window.location.href) {
+    toasts.show("Copied a link to this placement.", kind: :success)
+  } else {
+    toasts.show("This browser wouldn't copy the link. It's in the address bar.", kind: :error)
+  }
+}
