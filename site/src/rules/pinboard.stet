@@ -1,0 +1,62 @@
+// The sites that have been pinned. A pin keeps only its placement, so its figures can't go stale.
+import json { Json }
+import ./placement { Placement }
+
+pub data Pin { region: Int, number: PinNumber, placement: Placement }
+pub type PinNumber = Int where 1 <= it <= max_pins
+
+// This many fit on the map and in the comparison for one region.
+pub const max_pins = 20
+
+pub type Pinboard { pub readonly pins: List<Pin> = [] }
+  // allow(slow-guard): one person pins these by hand, so there are few.
+  claim every later in 0..@pins.size {
+    every earlier in 0..later { not clash(@pins[earlier], @pins[later]) }
+  }
+
+pub Pinboard is Json
+
+pub fn Pinboard.new() -> Pinboard { Pinboard {} }
+
+// Within a region, no two pins have the same number or the same placement.
+fn clash(a: Pin, b: Pin) -> Bool {
+  a.region == b.region and (a.number == b.number or a.placement == b.placement)
+}
+
+pub fn Pinboard.number_of(self, region: Int, placement: Placement) -> PinNumber? {
+  @pins.first_where(pin => pin.region == region and pin.placement == placement)?.number
+}
+
+// Returns the placement's number, or none if the region is full. A new pin gets the wanted number
+// if that's free, and otherwise the lowest that is.
+pub fn Pinboard.add(
+  edit self,
+  region: Int,
+  placement: Placement,
+  wanted: PinNumber = 1,
+) -> PinNumber? {
+  claim if result is some(number) { @pins.has(Pin { region, number, placement }) }
+  claim every pin in old @pins { @pins.has(pin) }
+
+  if @number_of(region, placement) is some(number) { return number }
+  if @try_adding(Pin { region, number: wanted, placement }) { return wanted }
+  for number in 1..=max_pins {
+    invariant identical(self, old self)
+
+    if @try_adding(Pin { region, number, placement }) { return number }
+  }
+
+  none
+}
+
+fn Pinboard.try_adding(edit self, pin: Pin) -> Bool {
+  if @pins.any(other => clash(other, pin)) { return false }
+  @pins.push(pin)
+  true
+}
+
+pub fn Pinboard.remove(edit self, pin: Pin) {
+  claim every other: Pin { @pins.has(other) == (other != pin and old @pins.has(other)) }
+
+  if @pins.find(pin) is some(at) { _ = @pins.remove(at) }
+}
