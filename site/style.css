@@ -1,6 +1,7 @@
 @import "stet/look";
 @import "./styles/map.css";
 @import "./styles/panel.css";
+@import "./styles/sites.css";
 
 @palette { color: #f0a35e; gray: cool }
 
@@ -8,6 +9,8 @@
   color-scheme: dark;
   --font-size: 15px;
   --route: #a9fff0;
+  --pin: #f0a35e;
+  --ink: #17110f;
   --alarm: #ff9d94;
 }
 

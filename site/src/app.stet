@@ -3,9 +3,11 @@ import widgets/toasts
 import ./map/dragging
 import ./map/map { MapFrame }
 import ./masthead { Masthead }
+import ./panel/actions { Actions }
 import ./panel/approach { Approach }
 import ./panel/drive_card { DriveCard }
 import ./panel/risk_card { RiskCard }
+import ./sites/comparison { Comparison }
 
 const config = site.Config { base: "./", wasm: ["site/src/world/region", "site/src/world/relief"] }
 
@@ -20,7 +22,9 @@ view Page() {
       <aside>
         <RiskCard/>
         <DriveCard/>
+        <Actions/>
       </aside>
+      <Comparison/>
     </main>
     <toasts.ToastList/>
   </div>

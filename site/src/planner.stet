@@ -19,6 +19,11 @@ pub live risk = risks.risk(@under)
 pub live drives = drives_from(@under)
 pub live score = score_with(@risk, @drives)
 
+pub fn score_of(other: Placement) -> Score {
+  cells = touchdowns(@region.terrain, other)
+  score_with(risks.risk(cells), drives_from(cells))
+}
+
 fn drives_from(cells: [Touchdown]) -> List<Drive> {
   @region.targets.map(target => drive(cells, target.distances))
 }

@@ -55,13 +55,18 @@
 .handle circle { fill: white; stroke: #17110f99; stroke-width: 0.3px }
 .handle .reach { fill: transparent; stroke: none }
 .handle:hover .reach { fill: #ffffff40 }
-.handle path { stroke: #17110f; stroke-width: 0.55px; stroke-linecap: round; stroke-linejoin: round }
+.handle path { stroke: var(--ink); stroke-width: 0.55px; stroke-linecap: round; stroke-linejoin: round }
 
 .routes, .target, .scale-bar { pointer-events: none }
 .routes { fill: none; stroke: var(--route); stroke-width: calc(0.4px * var(--unit)); stroke-linejoin: round }
 .routes .casing { stroke: #17110f80; stroke-width: calc(0.95px * var(--unit)) }
 
-.target path { fill: var(--route); stroke: #17110f; stroke-width: 0.5px }
-.target.cut-off path { fill: #17110f; stroke: var(--alarm) }
+.target path { fill: var(--route); stroke: var(--ink); stroke-width: 0.5px }
+.target.cut-off path { fill: var(--ink); stroke: var(--alarm) }
 .target.left-out { opacity: 0.5 }
 .map text.warning { fill: var(--alarm); font-size: 2.9px }
+
+.pinned ellipse { fill: none; stroke: white; stroke-width: calc(0.25px * var(--unit)); stroke-dasharray: 1.4 1; opacity: 0.75 }
+.pinned .marker { cursor: pointer }
+.pinned circle { fill: var(--pin); stroke: var(--ink); stroke-width: 0.5px }
+.map .pinned text { fill: var(--ink); font-size: 3.1px; stroke: none }

@@ -40,3 +40,6 @@ aside small { color: var(--muted-foreground) }
 .bar span { position: absolute; top: 50%; translate: 0 -50%; border-radius: 1rem; background: var(--route) }
 .bar .range { height: 6px; opacity: 0.4 }
 .bar .median { width: 3px; height: 11px; margin-left: -1.5px }
+
+.actions { display: grid; grid-template-columns: 1fr 1fr; gap: 0.5rem }
+.actions .primary { grid-column: 1 / -1 }

@@ -6,6 +6,7 @@ import ./backdrop { Backdrop }
 import ./dragging
 import ./oval_layer { CountedCells, Oval }
 import ./overlays { Overlay }
+import ./pin_layer { PinnedOvals }
 import ./target_layer { Routes, Targets }
 
 pub view MapFrame() {
@@ -30,6 +31,7 @@ pub view MapFrame() {
         >
           <CountedCells/>
           <Routes/>
+          <PinnedOvals/>
           <Oval/>
           <Targets/>
           <ScaleBar/>

@@ -1,0 +1,91 @@
+import test_tabs { BrowserTab, css, open_tab }
+import ./app
+import ./steps { is_aimed_at, point_at_cell, text_of }
+
+with test_tabs
+
+// Returns the risk and the drive that the panel showed.
+fn pin_at(tab: BrowserTab, x: Int, y: Int) -> Text {
+  tab.visit("/?x={x}&y={y}")
+  tab.click("Pin this site")
+  text_of(tab, "aside output")
+}
+
+test "pinned sites keep their figures, and are listed from the safest" {
+  tab = open_tab("/")
+  expect tab.count(css(".comparison .empty")) == 1
+  first = pin_at(tab, 146, 64)
+  second = pin_at(tab, 125, 44)
+  third = pin_at(tab, 190, 15)
+  expect text_of(tab, ".pin-number") == "2|3|1"
+  expect text_of(tab, ".site-risk, .site-drive") == "{second}|{third}|{first}"
+  expect text_of(tab, ".site-reach") == "4 of 5|4 of 5|4 of 5"
+  expect text_of(tab, ".verdict") == "Unbeaten|Beaten by site 2|Beaten by site 2"
+  tab.click("Typical drive")
+  expect text_of(tab, ".pin-number") == "2|1|3"
+}
+
+test "ticking targets changes the comparison" {
+  tab = open_tab("/")
+  _ = pin_at(tab, 125, 44)
+  _ = pin_at(tab, 146, 64)
+  for label in ["Hot spring", "Canyon strata", "Lava outcrop"] { tab.click(label) }
+  expect text_of(tab, ".verdict") == "Unbeaten|Unbeaten"
+  expect text_of(tab, ".site-reach") == "1 of 2|1 of 2"
+  expect tab.texts(css(".site-drive"))[1] == text_of(tab, ".drives .target-lakebed strong")
+}
+
+test "a site can't be pinned twice, and its row brings back its lander and heading" {
+  tab = open_tab("/?lander=ballistic&heading=50")
+  tab.click("Pin this site")
+  expect tab.is_disabled("Pinned as site 1")
+  tab.click("Precision")
+  tab.type("Heading", "90")
+  tab.press_in(css("#oval"), "left")
+  expect tab.is_enabled("Pin this site")
+  tab.click("Go to site 1")
+  expect tab.is_disabled("Pinned as site 1") and is_aimed_at(tab, 146, 64)
+  expect tab.value("Heading") == "50" and tab.attribute(css("#oval"), "rx") == "50"
+}
+
+test "a click on a pin's number on the map goes to that site" {
+  tab = open_tab("/")
+  tab.click("Pin this site")
+  for _ in 0..4 { tab.press_in(css("#oval"), "shift+down") }
+  point_at_cell(tab, 147, 65)
+  tab.pointer_down()
+  tab.pointer_up()
+  expect is_aimed_at(tab, 146, 64)
+}
+
+test "Undo puts a pin back in its own region" {
+  tab = open_tab("/")
+  tab.click("Pin this site")
+  tab.click("Remove site 1")
+  expect tab.count(css(".site-name")) == 0
+  tab.click("Next region")
+  tab.click("Undo")
+  expect tab.count(css(".site-name")) == 0
+  tab.click("Previous region")
+  expect tab.is_disabled("Pinned as site 1")
+}
+
+test "two tabs share their pins, and don't take each other's numbers" {
+  (one, other) = (open_tab("/?x=50"), open_tab("/?x=60"))
+  one.click("Pin this site")
+  other.click("Pin this site")
+  expect other.is_disabled("Pinned as site 2") and one.count(css(".site-name")) == 2
+  one.click("Remove site 2")
+  expect other.is_enabled("Pin this site")
+}
+
+test "the twenty-first pin is refused, with a reason" {
+  tab = open_tab("/?lander=precision")
+  for _ in 0..21 {
+    tab.press_in(css("#oval"), "left")
+    tab.click("Pin this site")
+  }
+
+  expect tab.count(css(".site-name")) == 20
+  expect tab.is_visible("A region holds 20 pins. Remove one to make room.")
+}

@@ -1,0 +1,21 @@
+// The section where the pinned sites are compared.
+import ./pins
+import ./site_table { SiteTable }
+
+pub view Comparison() {
+  <section class="comparison" aria-labelledby="sites-title" tabindex="-1">
+    <h2 id="sites-title">
+      "Pinned sites"
+      <small>
+        "A site is beaten by one that's as safe, as near and reaches the same targets, and is better in some way."
+      </small>
+    </h2>
+    if pins.sites.is_empty() {
+      <p class="empty">
+        "Nothing is pinned in this region yet. Pin a few placements to weigh their risk against their drive."
+      </p>
+    } else {
+      <div class="compared"><SiteTable/></div>
+    }
+  </section>
+}

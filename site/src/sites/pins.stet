@@ -1,0 +1,54 @@
+// The pinned sites, which are saved in the browser, and how they compare.
+import storage
+import widgets/toasts
+import ../planner
+import ../rules/pinboard { Pin, PinNumber, Pinboard, max_pins }
+import ../rules/placement { Placement, Plan }
+import ../rules/score { Score }
+
+pub data Site { key number: PinNumber, placement: Placement, score: Score }
+
+live board = storage.slot("landing-ellipse-pins", Pinboard())
+live pins_here = @board.value.pins.filter(pin => pin.region == planner.region.number)
+
+pub live sites = @pins_here.map(site_for).sorted_by(site => site.number)
+
+// The number of the site that the oval is on.
+pub live current = @sites.first_where(site => site.placement == planner.placement)?.number
+
+fn site_for(pin: Pin) -> Site {
+  // What's saved may have been edited, so it goes through the corridor like any other placement.
+  placement = Plan(planner.region.corridor, pin.placement).placement
+  Site { number: pin.number, placement, score: planner.score_of(placement) }
+}
+
+// The safest of the sites that beat this one.
+pub fn beaten_by(site: Site) -> PinNumber? {
+  rivals = @sites.filter(other => other.score.beats(site.score))
+  rivals.min_by(rival => (rival.score.risk, rival.score.drive() else Int.max_value()))?.number
+}
+
+pub fn pin_current() {
+  if @current is none and add(planner.region.number, planner.placement, 1) is some(number) {
+    toasts.show("Pinned as site {number}. It's in the comparison below.", duration: 3s)
+  }
+}
+
+fn add(region: Int, placement: Placement, wanted: PinNumber) -> PinNumber? {
+  number = @board.change(it => it.add(region, placement, wanted: wanted))
+  if number is none {
+    toasts.show("A region holds {max_pins} pins. Remove one to make room.", kind: :warning)
+  }
+
+  number
+}
+
+pub action remove(number: PinNumber) {
+  overlap if running
+
+  pin = copy (@pins_here.first_where(it => it.number == number) else return)
+  @board.change(it => it.remove(pin))
+  if await toasts.show_with_button("Removed site {number}.", "Undo") {
+    _ = add(pin.region, pin.placement, pin.number)
+  }
+}

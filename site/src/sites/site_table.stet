@@ -1,0 +1,84 @@
+// The pinned sites, side by side.
+import fields
+import icons { Icon }
+import extra/data_table { actions_column, column }
+import ../planner
+import ../words
+import ./pins { Site }
+
+// These are the values that the columns sort by. A site that reaches nothing has the longest drive.
+data Row { number: Int, risk: Int, drive: Int, reached: Int, beaten_by: Int }
+Row is fields.Fields
+
+const no_drive = 1_000_000_000
+
+fn row_for(site: Site) -> Row {
+  Row {
+    number: site.number,
+    risk: site.score.risk,
+    drive: site.score.drive() else no_drive,
+    reached: site.score.targets_reached(),
+    beaten_by: pins.beaten_by(site) else 0,
+  }
+}
+
+pub view SiteTable() {
+  live columns = [
+    column("number", "Site"),
+    column("risk", "Risk", numeric: true),
+    column("drive", "Typical drive", numeric: true),
+    column("reached", "In reach", numeric: true),
+    column("beaten_by", "Verdict"),
+    actions_column("Remove"),
+  ]
+  live table =
+    data_table.table(pins.sites.map(row_for), row => "{row.number}", @columns, default_sort: "risk")
+
+  <data_table.Table table={@table} label="Pinned sites">
+    view cell(row, field) {
+      if pins.sites.first_where(it => it.number == row.number) is some(site) {
+        <Cell site={site} field={field}/>
+      }
+    }
+  </data_table.Table>
+}
+
+view Cell(site: Site, field: Str) {
+  match field {
+    "number" => <SiteName site={site}/>
+    "risk" => <span class="site-risk">{words.percent(site.score.risk)}</span>
+    "drive" => <span class="site-drive">{site.score.drive().map(words.km) else "None"}</span>
+    "reached" => <span class="site-reach">
+      "{site.score.targets_reached()} of {site.score.drives.size}"
+    </span>
+    "beaten_by" => match pins.beaten_by(site) {
+      some(rival) => <span class="verdict muted">"Beaten by site {rival}"</span>
+      none => <span class="verdict badge primary">"Unbeaten"</span>
+    }
+    else => <button
+      class="ghost icon small"
+      aria-label="Remove site {site.number}"
+      on.click={pins.remove(site.number)}
+    >
+      <Icon name={icons.x}/>
+    </button>
+  }
+}
+
+view SiteName(site: Site) {
+  <button
+    class="plain site-name"
+    aria-label="Go to site {site.number}"
+    aria-current={pins.current == site.number}
+    on.click={
+      planner.place(site.placement)
+      Window.scroll_into_view("board")
+    }
+  >
+    <span class="pin-number">"{site.number}"</span>
+    <span>
+      "{site.placement.lander.label}, heading {site.placement.heading}°"
+      <small>{words.position(site.placement.aim)}</small>
+    </span>
+  </button>
+}

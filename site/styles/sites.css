@@ -1,0 +1,30 @@
+.comparison {
+  display: grid;
+  grid-column: 1 / -1;
+  gap: 0.75rem;
+  margin: 0;
+  padding-top: 1rem;
+  border-top: 1px solid var(--border);
+  outline: none;
+}
+
+.compared { display: grid; grid-template-columns: minmax(0, 1fr) 24rem; align-items: start; gap: 1.5rem }
+@media (width < 70rem) { .compared { grid-template-columns: minmax(0, 1fr) } }
+
+.site-name { display: flex; align-items: center; gap: 0.7rem; line-height: 1.3; text-align: start; white-space: nowrap }
+.site-name small { display: block; color: var(--muted-foreground) }
+.site-name:hover span:last-child { text-decoration: underline }
+.site-name[aria-current="true"] .pin-number { outline: 2px solid white; outline-offset: 2px }
+.site-risk, .site-drive { font-weight: 600 }
+
+.pin-number {
+  display: grid;
+  flex: none;
+  place-items: center;
+  width: 1.6rem;
+  height: 1.6rem;
+  border-radius: 50%;
+  background: var(--pin);
+  color: var(--ink);
+  font-weight: 700;
+}
