@@ -1,5 +1,6 @@
 import test_tabs { BrowserTab, css, open_tab }
 import ./app
+import ./model { figure }
 import ./steps { is_aimed_at, point_at_cell, text_of }
 
 with test_tabs
@@ -88,4 +89,18 @@ test "the twenty-first pin is refused, with a reason" {
 
   expect tab.count(css(".site-name")) == 20
   expect tab.is_visible("A region holds 20 pins. Remove one to make room.")
+}
+
+test "the chart puts a site where its axes say that its figures are" {
+  tab = open_tab("/")
+  _ = pin_at(tab, 125, 44)
+  (risk, drive) = pin_at(tab, 146, 64).cut('|')
+  expect text_of(tab, ".risk-tick") == "0%|10%|20%|30%|40%"
+  expect text_of(tab, ".drive-tick") == "0 km|2 km|4 km|6 km|8 km"
+
+  transform = tab.attribute(css(".dot.beaten[data-site='2']"), "transform") else ""
+  (x, y) = transform.replace("translate(", "").replace(")", "").cut(' ')
+  expect ((figure(x) - 42.0) / 300.0 * 8.0).is_near(figure(drive else ""), 0.06)
+  expect ((216.0 - figure(y else "")) / 200.0 * 40.0).is_near(figure(risk), 0.02)
+  expect tab.attribute(css(".trade .now"), "transform") == transform
 }

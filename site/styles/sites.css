@@ -28,3 +28,14 @@
   color: var(--ink);
   font-weight: 700;
 }
+
+.trade { max-width: 28rem; margin: 0 }
+.trade svg { display: block; width: 100% }
+.trade figcaption { margin-top: 0.4rem; color: var(--muted-foreground); font-size: 0.85rem }
+.trade .grid { stroke: var(--border) }
+.trade text { fill: var(--muted-foreground); font-size: 12px; text-anchor: middle }
+.trade .risk-tick { text-anchor: end }
+.trade .now { fill: none; stroke: white; stroke-width: 2px }
+.dot circle { fill: var(--pin); stroke: var(--background); stroke-width: 1.5px }
+.dot.beaten circle { fill: #8b92a3 }
+.trade .dot text { fill: var(--ink); font-weight: 700 }

@@ -1,6 +1,7 @@
 // The section where the pinned sites are compared.
 import ./pins
 import ./site_table { SiteTable }
+import ./trade_chart { TradeChart }
 
 pub view Comparison() {
   <section class="comparison" aria-labelledby="sites-title" tabindex="-1">
@@ -15,7 +16,7 @@ pub view Comparison() {
         "Nothing is pinned in this region yet. Pin a few placements to weigh their risk against their drive."
       </p>
     } else {
-      <div class="compared"><SiteTable/></div>
+      <div class="compared"><SiteTable/><TradeChart/></div>
     }
   </section>
 }

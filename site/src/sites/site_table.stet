@@ -7,7 +7,7 @@ import ../words
 import ./pins { Site }
 
 // These are the values that the columns sort by. A site that reaches nothing has the longest drive.
-data Row { number: Int, risk: Int, drive: Int, reached: Int, beaten_by: Int }
+data Row { number: Int, site: Text, risk: Int, drive: Int, reached: Int, beaten_by: Int }
 Row is fields.Fields
 
 const no_drive = 1_000_000_000
@@ -15,6 +15,7 @@ const no_drive = 1_000_000_000
 fn row_for(site: Site) -> Row {
   Row {
     number: site.number,
+    site: site.number.zero_pad(2),
     risk: site.score.risk,
     drive: site.score.drive() else no_drive,
     reached: site.score.targets_reached(),
@@ -24,7 +25,7 @@ fn row_for(site: Site) -> Row {
 
 pub view SiteTable() {
   live columns = [
-    column("number", "Site"),
+    column("site", "Site"),
     column("risk", "Risk", numeric: true),
     column("drive", "Typical drive", numeric: true),
     column("reached", "In reach", numeric: true),
@@ -45,7 +46,7 @@ pub view SiteTable() {
 
 view Cell(site: Site, field: Str) {
   match field {
-    "number" => <SiteName site={site}/>
+    "site" => <SiteName site={site}/>
     "risk" => <span class="site-risk">{words.percent(site.score.risk)}</span>
     "drive" => <span class="site-drive">{site.score.drive().map(words.km) else "None"}</span>
     "reached" => <span class="site-reach">
