@@ -1,5 +1,4 @@
 import test_tabs { BrowserTab, css, open_tab }
-import ./app
 import ./model { figure, hits, km_at, percent_on }
 import ./rules/terrain { Ground }
 import ./steps { click_cell, drag_cells, text_of }

@@ -1,5 +1,4 @@
 import test_tabs { css, open_blank_tab, open_tab }
-import ./app
 import ./steps { click_cell, drag_cells, is_aimed_at, point_at_cell, text_of }
 
 with test_tabs

@@ -1,5 +1,4 @@
 import test_tabs { BrowserTab, css, open_tab }
-import ./app
 import ./model { figure }
 import ./steps { is_aimed_at, point_at_cell, text_of }
 

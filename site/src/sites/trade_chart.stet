@@ -17,7 +17,9 @@ fn step_for(most: Int, steps: [Int]) -> Int {
 pub view TradeChart() {
   live scores = pins.sites.map(site => site.score) + [planner.score]
   live risk_step = step_for(@scores.map(it => it.risk).max() else 0, [10, 20, 50, 100, 150, 250])
-  live drive_step = step_for(@scores.filter_map(it => it.drive()).max() else 0, [1000, 2000, 3000, 5000, 10_000, 20_000])
+  live drive_step = step_for(@scores.filter_map(it => it.drive()).max() else 0, [
+    1000, 2000, 3000, 5000, 10_000, 20_000,
+  ])
 
   fn place(score: Score) -> Text? {
     x = left + (right - left) * F64(try score.drive()) / F64(ticks * @drive_step)
@@ -26,12 +28,23 @@ pub view TradeChart() {
   }
 
   <figure class="trade">
-    <svg viewBox="0 0 366 240" role="img" aria-label="Risk against typical drive, for the sites in the table">
+    <svg
+      viewBox="0 0 366 240"
+      role="img"
+      aria-label="Risk against typical drive, for the sites in the table"
+    >
       <Axes risk_step={@risk_step} drive_step={@drive_step}/>
-      if place(planner.score) is some(transform) { <circle class="now" r="13" transform={transform}/> }
+      if place(planner.score) is some(transform) {
+        <circle class="now" r="13" transform={transform}/>
+      }
       for site in pins.sites {
         if place(site.score) is some(transform) {
-          <g class="dot" class.beaten={pins.beaten_by(site) is not none} data-site={site.number} transform={transform}>
+          <g
+            class="dot"
+            class.beaten={pins.beaten_by(site) is not none}
+            data-site={site.number}
+            transform={transform}
+          >
             <circle r="9.5"/>
             <text y="4">"{site.number}"</text>
           </g>
@@ -40,7 +53,9 @@ pub view TradeChart() {
     </svg>
     <figcaption>
       "Risk against typical drive, so lower left is better. The ring is where the oval is now."
-      if pins.sites.any(site => site.score.drive() is none) { " Sites with no target in reach are left out." }
+      if pins.sites.any(site => site.score.drive() is none) {
+        " Sites with no target in reach are left out."
+      }
     </figcaption>
   </figure>
 }
