@@ -22,9 +22,17 @@
 .ground-unsurveyed { --ground: #8b92a3 }
 .ground-safe { --ground: #6fe0a0 }
 
+/* Lighter is better, for both risk and distance. */
+.band-0 { --band: #d9f25a }
+.band-1 { --band: #4fc779 }
+.band-2 { --band: #1f958f }
+.band-3 { --band: #315f91 }
+.band-4 { --band: #342a63 }
+.no-route { --band: #a3161f }
+
 .page {
   /* The map is as large as it can be while its controls stay in the window. */
-  max-width: max(66rem, (100dvh - 12.5rem) * 1.5 + 28rem);
+  max-width: max(66rem, (100dvh - 11.5rem) * 1.5 + 28rem);
   margin-inline: auto;
   padding: 0 1.25rem 3rem;
 }

@@ -1,6 +1,7 @@
 import site
 import widgets/toasts
 import ./map/dragging
+import ./map/layer_bar { LayerBar }
 import ./map/map { MapFrame }
 import ./masthead { Masthead }
 import ./panel/actions { Actions }
@@ -9,13 +10,17 @@ import ./panel/drive_card { DriveCard }
 import ./panel/risk_card { RiskCard }
 import ./sites/comparison { Comparison }
 
-const config = site.Config { base: "./", wasm: ["site/src/world/region", "site/src/world/relief"] }
+const config = site.Config {
+  base: "./",
+  wasm: ["site/src/rules/risk_map", "site/src/world/region", "site/src/world/relief"],
+}
 
 view Page() {
   <div class="page dark" on.keydown.escape={dragging.cancel()}>
     <Masthead/>
     <main>
       <section class="chart" aria-label="Map">
+        <LayerBar/>
         <MapFrame/>
         <Approach/>
       </section>

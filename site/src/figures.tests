@@ -1,16 +1,10 @@
-import test_tabs { BrowserTab, css, open_tab }
+import test_tabs { css, open_tab }
 import ./model { figure, hits, km_at, percent_on }
 import ./rules/terrain { Ground }
-import ./steps { click_cell, drag_cells, text_of }
+import ./steps { cells_drawn, click_cell, drag_cells, text_of }
 import ./world/region { invent_region }
 
 with test_tabs
-
-// Adds up the rectangles of a path, each of which is written like "M3 1h5v1h-5z".
-fn cells_drawn(tab: BrowserTab, selector: Str) -> Int {
-  path = tab.attribute(css(selector), "d") else panic("it has no outline")
-  path.split_text("h-").list()[1..].sum(rest => rest.cut('z').0.to_int() else panic("no length"))
-}
 
 test "the risk, each class and the cells that are drawn match the plain model" {
   // This oval has some of every class under it.
@@ -25,7 +19,8 @@ test "the risk, each class and the cells that are drawn match the plain model" {
     row = ".shares .ground-{ground.name}"
     expect cells > 1 and text_of(tab, "{row} .cells") == "{cells} cells"
     expect figure(text_of(tab, "{row} .chance")).is_near(percent_on(expected, ground), 0.15)
-    expect cells_drawn(tab, ".counted .ground-{ground.name}") == cells
+    expect cells_drawn(tab, ".counted .ground-{ground.name}")
+      == expected.filter(it => it.ground == ground).map(it => it.spot)
   }
 }
 

@@ -1,5 +1,6 @@
 // What the page tests do to the map, and read back from it.
 import test_tabs { BrowserTab, css }
+import ./rules/grid { Spot }
 
 // Moves the pointer to the middle of a cell.
 pub fn point_at_cell(tab: BrowserTab, x: Int, y: Int) {
@@ -20,3 +21,17 @@ pub fn is_aimed_at(tab: BrowserTab, x: Int, y: Int) -> Bool {
 }
 
 pub fn text_of(tab: BrowserTab, selector: Str) -> Text { tab.texts(css(selector)).join("|") }
+
+// The cells in a path, whose rectangles are each written like "M3 1h5v1h-5z".
+pub fn cells_drawn(tab: BrowserTab, selector: Str) -> List<Spot> {
+  path = tab.attribute(css(selector), "d") else panic("it has no outline")
+  var cells = List<Spot>()
+  for rectangle in path.split('M') {
+    numbers =
+      rectangle.replace("h", " ").replace("v", " ").words().list().filter_map(it => it.to_int())
+    [x, y, length, ..] = numbers else continue
+    for east in 0..length { cells.push(Spot { x: x + east, y }) }
+  }
+
+  cells
+}

@@ -36,11 +36,20 @@
   paint-order: stroke;
 }
 
-.hazards path { fill: var(--ground); opacity: 0.36 }
+/* The ground gives up some of its color, so that a layer's colors can be read. */
+.map canvas { transition: filter 0.25s }
+.shows-hazards canvas { filter: saturate(0.72) brightness(0.92) }
+:is(.shows-risk, .shows-driving) canvas { filter: grayscale(1) contrast(1.3) }
+
+.bands { opacity: 0.62; shape-rendering: crispEdges; transition: opacity 0.2s }
+.bands.stale { opacity: 0.2 }
+.bands path { fill: var(--band) }
+.hazards path { fill: var(--ground); opacity: 0.45 }
 .gaps path { fill: url(#hatch) }
 .counted path { fill: var(--ground); opacity: 0.85 }
 .counted .ground-safe { opacity: 0.26 }
 .counted .ground-unsurveyed { opacity: 0.55 }
+:is(.shows-risk, .shows-driving) .counted .ground-safe { opacity: 0 }
 
 .oval, .scale-bar { fill: none; stroke: white; stroke-width: calc(0.3px * var(--unit)) }
 .oval .casing { stroke: #17110f99; stroke-width: calc(1.1px * var(--unit)) }
@@ -70,3 +79,10 @@
 .pinned .marker { cursor: pointer }
 .pinned circle { fill: var(--pin); stroke: var(--ink); stroke-width: 0.5px }
 .map .pinned text { fill: var(--ink); font-size: 3.1px; stroke: none }
+
+.layer-bar { display: flex; flex-wrap: wrap; justify-content: space-between; align-items: center; gap: 0.5rem 1rem }
+.hint { margin: 0; color: var(--muted-foreground); font-size: 0.9rem }
+.key { display: flex; flex-wrap: wrap; align-items: center; gap: 0.25rem 0.6rem; font-size: 0.82rem }
+.key select { width: auto; min-height: 0; height: 2rem; padding-block: 0; font-size: inherit }
+.swatch { display: flex; align-items: center; gap: 0.25rem; white-space: nowrap }
+.swatch::before { content: ""; width: 0.7rem; height: 0.7rem; border-radius: 2px; background: var(--band) }

@@ -4,6 +4,7 @@ import ../planner
 import ../rules/placement { map_columns, map_rows }
 import ./backdrop { Backdrop }
 import ./dragging
+import ./layers
 import ./oval_layer { CountedCells, Oval }
 import ./overlays { Overlay }
 import ./pin_layer { PinnedOvals }
@@ -20,7 +21,11 @@ pub view MapFrame() {
     on.pointercancel={dragging.cancel()}
   >
     <Zoomable label="Map of {planner.region.name}" zoom={edit @zoom} most={4.0}>
-      <div class="map" class.dragging={dragging.is_dragging} style.--zoom={@zoom.scale}>
+      <div
+        class="map shows-{layers.layer.name}"
+        class.dragging={dragging.is_dragging}
+        style.--zoom={@zoom.scale}
+      >
         <Backdrop landscape={planner.region.landscape}/>
         <svg viewBox="0 0 {map_columns} {map_rows}" aria-hidden="true"><Overlay/></svg>
         <svg

@@ -1,5 +1,4 @@
 // Looks for safer placements.
-import ./grid { Spot }
 import ./placement { Placement, Plan }
 import ./risk { PerMille, risk, touchdowns }
 import ./terrain { Terrain }

@@ -1,3 +1,4 @@
+import ./grid { Spot }
 import ./placement { Corridor }
 import ./sketches { patchwork, sketch }
 
