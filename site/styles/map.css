@@ -86,3 +86,13 @@
 .key select { width: auto; min-height: 0; height: 2rem; padding-block: 0; font-size: inherit }
 .swatch { display: flex; align-items: center; gap: 0.25rem; white-space: nowrap }
 .swatch::before { content: ""; width: 0.7rem; height: 0.7rem; border-radius: 2px; background: var(--band) }
+
+.landings { pointer-events: none; stroke: var(--ink) }
+.landings circle { fill: white; stroke-width: 0.2px }
+.landings path { stroke-width: 0.45px; stroke-linecap: round }
+
+@media (prefers-reduced-motion: no-preference) {
+  .landings .marker { animation: touch-down 0.45s ease-in calc(var(--order) * 12ms) backwards }
+}
+
+@keyframes touch-down { from { scale: 5; opacity: 0 } }

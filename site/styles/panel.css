@@ -42,4 +42,6 @@ aside small { color: var(--muted-foreground) }
 .bar .median { width: 3px; height: 11px; margin-left: -1.5px }
 
 .actions { display: grid; grid-template-columns: 1fr 1fr; gap: 0.5rem }
-.actions .primary { grid-column: 1 / -1 }
+.actions :is(.primary, .outcome) { grid-column: 1 / -1 }
+.outcome { color: var(--muted-foreground); font-size: 0.9rem; line-height: 1.35 }
+.outcome strong { color: var(--foreground) }

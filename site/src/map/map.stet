@@ -1,6 +1,7 @@
 // The map, as a stack of layers in a frame that zooms.
 import extra/zoomable { Zoom, Zoomable }
 import ../planner
+import ../rehearsal { Landings }
 import ../rules/placement { map_columns, map_rows }
 import ./backdrop { Backdrop }
 import ./dragging
@@ -38,6 +39,7 @@ pub view MapFrame() {
           <Routes/>
           <PinnedOvals/>
           <Oval/>
+          <Landings/>
           <Targets/>
           <ScaleBar/>
         </svg>

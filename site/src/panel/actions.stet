@@ -1,5 +1,6 @@
 // The buttons that act on the current placement.
 import icons { Icon }
+import ../rehearsal
 import ../settling
 import ../sites/pins
 
@@ -12,5 +13,9 @@ pub view Actions() {
     <button aria-busy={settling.settle.running} on.click={settling.settle()}>
       <Icon name={icons.magnet}/>"Find safer ground"
     </button>
+    <button on.click={rehearsal.fly_batch()}>
+      <Icon name={icons.dices}/>"Fly {rehearsal.batch_size} landings"
+    </button>
+    <rehearsal.Outcome/>
   </div>
 }
