@@ -57,6 +57,8 @@ h1 circle { fill: var(--primary); stroke: none }
 .region h2 { min-width: 13rem; font-size: 1rem; text-align: center }
 .region small { display: inline }
 
+.tools { display: flex; margin-inline-start: auto }
+
 main {
   display: grid;
   grid-template-columns: minmax(0, 1fr) 24rem;
@@ -65,7 +67,20 @@ main {
 
 .chart { display: grid; gap: 0.7rem; align-content: start; min-width: 0 }
 
+.guide { width: min(54rem, 100vw - 1.5rem); max-width: none }
+.guide header { display: flex; flex-direction: row; justify-content: space-between; align-items: center }
+.guide h3 { margin: 0.9rem 0 0.2rem; font-size: 1rem }
+.guide p { margin: 0 0 0.5rem; color: var(--muted-foreground) }
+.guide-columns { display: grid; grid-template-columns: 3fr 2fr; gap: 0 2rem }
+
 @media (width < 60rem) {
   .page { padding-inline: 0.75rem }
   main { grid-template-columns: minmax(0, 1fr) }
+}
+
+@media (width < 44rem) {
+  .page > header { gap: 0 }
+  .tools span { display: none }
+  .region { order: 1; flex-basis: 100%; justify-content: space-between }
+  .guide-columns { grid-template-columns: 1fr }
 }

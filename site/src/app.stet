@@ -1,6 +1,7 @@
 import site
 import widgets/toasts
-import ./map/dragging
+import ./guide { Guide }
+import ./keys
 import ./map/layer_bar { LayerBar }
 import ./map/map { MapFrame }
 import ./masthead { Masthead }
@@ -16,7 +17,7 @@ const config = site.Config {
 }
 
 view Page() {
-  <div class="page dark" on.keydown.escape={dragging.cancel()}>
+  <div class="page dark" on.keydown={keys.press(event)}>
     <Masthead/>
     <main>
       <section class="chart" aria-label="Map">
@@ -31,6 +32,7 @@ view Page() {
       </aside>
       <Comparison/>
     </main>
+    <Guide/>
     <toasts.ToastList/>
   </div>
 }

@@ -47,3 +47,12 @@ test "an address can't put the oval off the map or outside the corridor" {
   expect text_of(tab, ".region small") == "Region 1"
   expect is_aimed_at(tab, 239, 64) and text_of(tab, ".heading output") == "98°"
 }
+
+test "the page fits a phone, with sites pinned" {
+  set_time_limit(120s)
+  tab = open_tab("/")
+  tab.resize(360, 740)
+  tab.click("Pin this site")
+  tab.click("Driving")
+  expect not tab.overflows_horizontally(css("html"))
+}

@@ -2,6 +2,7 @@
 import browser
 import icons { Icon }
 import widgets/toasts
+import ./guide
 import ./link
 import ./planner
 import ./world/region { RegionNumber, last_region }
@@ -16,9 +17,12 @@ pub view Masthead() {
       "Landing Ellipse Placer"
     </h1>
     <RegionPicker/>
-    <div class="row end">
-      <button class="ghost" on.click={await copy_link()}>
-        <Icon name={icons.link}/>"Copy link"
+    <div class="tools">
+      <button class="ghost" aria-label="How it works" on.click={guide.open()}>
+        <Icon name={icons.circle_question_mark}/><span>"How it works"</span>
+      </button>
+      <button class="ghost" aria-label="Copy link" on.click={await copy_link()}>
+        <Icon name={icons.link}/><span>"Copy link"</span>
       </button>
     </div>
   </header>

@@ -1,0 +1,53 @@
+// The dialog that explains the page's figures.
+import widgets/dialog { Dialog }
+import widgets/shortcuts
+import ./keys
+import ./rules/grid { cell_meters }
+import ./rules/terrain { rover_slope_limit }
+
+var is_open = false
+
+pub fn open() { @is_open = true }
+
+pub view Guide() {
+  if @is_open {
+    <Dialog class="guide" aria-labelledby="guide-title" on.close={@is_open = false}>
+      <header>
+        <h2 id="guide-title">"How it works"</h2>
+        <button on.click={@is_open = false}>"Close"</button>
+      </header>
+      <div class="guide-columns">
+        <div><Explanation/></div>
+        <div>
+          <h3>"Keys"</h3>
+          <p>
+            "Click the oval or tab to it, and the arrow keys move it by a cell, or by ten with Shift."
+          </p>
+          <shortcuts.Sheet commands={keys.commands}/>
+        </div>
+      </div>
+    </Dialog>
+  }
+}
+
+view Explanation() {
+  <h3>"The oval"</h3>
+  <p>
+    "The lander may come down anywhere inside it, but is likeliest near the middle. "
+    "The inner dashed ring holds half of all landings, and the outer one nine in ten."
+  </p>
+  <h3>"The risk"</h3>
+  <p>
+    "The ground is made up, in cells {cell_meters} m across. Each cell whose center is under the oval "
+    "goes in one class, the first in the list that fits, and is weighted by its chance of being hit. "
+    "The risk is the chance of any class but Safe, rounded up. Unsurveyed ground is never safe. "
+    "The risk map tries an aim at every second cell, with the current lander and heading."
+  </p>
+  <h3>"The drive"</h3>
+  <p>
+    "The rover takes the shortest route that avoids unsurveyed ground and slopes over "
+    "{rover_slope_limit}°. A target's typical drive is the median over the safe landings, and its bar "
+    "covers the middle eight in ten. A landing with no route counts as the longest drive. "
+    "The map draws each route from the nearest safe cell to the aim point that has one."
+  </p>
+}
