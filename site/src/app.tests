@@ -35,9 +35,11 @@ test "a reload gives the same placement and figures" {
 test "a link that's copied straight after a move has that move" {
   tab = open_tab("/")
   tab.press_in(css("#oval"), "down")
+  tab.click("Hot spring")
+  tab.click("Lava outcrop")
   tab.click("Copy link")
   link = tab.copied() else panic("nothing was copied")
-  expect link.ends_with("/?region=1&lander=guided&x=146&y=65&heading=68")
+  expect link.ends_with("/?region=1&lander=guided&x=146&y=65&heading=68&skip=spring-lava")
   other = open_tab("/?{link.cut('?').1 else ""}", browser: "friend")
   expect text_of(other, "aside") == text_of(tab, "aside")
 }

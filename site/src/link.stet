@@ -1,11 +1,11 @@
-// The page's address holds the region and the placement, so a reload or a shared link brings back
-// the same figures. Whatever is missing from an address, or can't be read, is left as it would
-// start.
+// The page's address holds the region, the placement and the unticked targets, so a reload or a
+// shared link brings back the same figures. Whatever is missing from an address, or can't be read,
+// is left as it would start.
 import router
 import ./rules/grid { Spot }
 import ./rules/oval { Lander }
 import ./rules/placement { Placement, Plan }
-import ./world/region { RegionNumber }
+import ./world/region { RegionNumber, Science }
 
 fn number_in(name: Str) -> Int? { (try router.query(name)).to_int() }
 
@@ -18,7 +18,14 @@ pub fn linked_plan(usual: Plan) -> Plan {
     .turned_to(number_in("heading") else start.heading)
 }
 
-pub fn write_address(region: RegionNumber, placement: Placement) {
+pub fn linked_left_out() -> List<Science> {
+  (router.query("skip") else "").split('-').list().filter_map(name => Science.from_name(name))
+}
+
+pub fn write_address(region: RegionNumber, placement: Placement, left_out: [Science]) {
   Placement { lander, aim, heading } = placement
-  router.replace("?region={region}&lander={lander.name}&x={aim.x}&y={aim.y}&heading={heading}")
+  skip = left_out.map(science => science.name).join("-")
+  router.replace(
+    "?region={region}&lander={lander.name}&x={aim.x}&y={aim.y}&heading={heading}&skip={skip}"
+  )
 }

@@ -3,7 +3,6 @@ import browser
 import icons { Icon }
 import widgets/toasts
 import ./guide
-import ./link
 import ./planner
 import ./world/region { RegionNumber, last_region }
 
@@ -57,7 +56,7 @@ fn step_region(step: Int) {
 }
 
 fn copy_link() {
-  link.write_address(planner.region.number, planner.placement)
+  planner.write_address()
   await next_draw()
   if await Clipboard.write(window.location.href) {
     toasts.show("Copied a link to this placement.", kind: :success)

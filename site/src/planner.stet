@@ -11,7 +11,7 @@ import ./world/region { Region, RegionNumber, Science, invent_region }
 
 pub var region = invent_region(link.linked_region())
 pub var plan = link.linked_plan(first_plan(@region))
-var left_out: List<Science> = []
+var left_out = link.linked_left_out()
 
 pub live placement = @plan.placement
 pub live under = touchdowns(@region.terrain, @placement)
@@ -53,11 +53,13 @@ fn first_plan(place: Region) -> Plan {
 
 // A browser limits how often the address may change, so this waits for the oval to rest.
 task keep_address {
-  restart on @region.number, @placement
+  restart on @region.number, @placement, @left_out
 
   await sleep(200ms)
-  link.write_address(@region.number, @placement)
+  write_address()
 }
+
+pub fn write_address() { link.write_address(@region.number, @placement, @left_out) }
 
 pub fn open_region(number: RegionNumber) {
   lander = @placement.lander
