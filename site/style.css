@@ -67,6 +67,9 @@ main {
 
 .chart { display: grid; gap: 0.7rem; align-content: start; min-width: 0 }
 
+/* Both bottom corners have controls, so toasts go in the header's free space. */
+@media (width >= 60rem) { .toasts { --toasts-inset: 0.5rem calc(50vw - 19rem) auto auto } }
+
 .guide { width: min(54rem, 100vw - 1.5rem); max-width: none }
 .guide header { display: flex; flex-direction: row; justify-content: space-between; align-items: center }
 .guide h3 { margin: 0.9rem 0 0.2rem; font-size: 1rem }
@@ -83,4 +86,6 @@ main {
   .tools span { display: none }
   .region { order: 1; flex-basis: 100%; justify-content: space-between }
   .guide-columns { grid-template-columns: 1fr }
+  .chart .segmented, .chart .segmented button { flex: 1 1 auto }
+  .chart .segmented { width: 100% }
 }

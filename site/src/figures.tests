@@ -60,6 +60,11 @@ test "each drive, its range and their mean match the plain model" {
     (from, to) = text_of(tab, "{row} .note").cut_text(" to ")
     expect figure(text_of(tab, "{row} strong")).is_near(median, 0.07)
     expect figure(from).is_near(short, 0.07) and figure(to else "").is_near(long, 0.07)
+    bar = tab.attribute(css("{row} .median"), "style") else ""
+    expect (figure(bar.replace("left:", "").replace(";", "").trim()) / 100.0 * 25.0).is_near(
+      median,
+      0.02,
+    )
     total += median
   }
 

@@ -38,13 +38,13 @@
 
 /* The ground gives up some of its color, so that a layer's colors can be read. */
 .map canvas { transition: filter 0.25s }
-.shows-hazards canvas { filter: saturate(0.72) brightness(0.92) }
+.shows-hazards canvas { filter: saturate(0.88) }
 :is(.shows-risk, .shows-driving) canvas { filter: grayscale(1) contrast(1.3) }
 
 .bands { opacity: 0.62; shape-rendering: crispEdges; transition: opacity 0.2s }
 .bands.stale { opacity: 0.2 }
 .bands path { fill: var(--band) }
-.hazards path { fill: var(--ground); opacity: 0.45 }
+.hazards path { fill: var(--ground); opacity: 0.42 }
 .gaps path { fill: url(#hatch) }
 .counted path { fill: var(--ground); opacity: 0.85 }
 .counted .ground-safe { opacity: 0.26 }

@@ -43,5 +43,6 @@ aside small { color: var(--muted-foreground) }
 
 .actions { display: grid; grid-template-columns: 1fr 1fr; gap: 0.5rem }
 .actions :is(.primary, .outcome) { grid-column: 1 / -1 }
+.actions .primary:disabled { background: none; box-shadow: inset 0 0 0 1px var(--pin); color: var(--pin); opacity: 1 }
 .outcome { color: var(--muted-foreground); font-size: 0.9rem; line-height: 1.35 }
 .outcome strong { color: var(--foreground) }

@@ -2,18 +2,29 @@
 import ../planner
 import ../rules/driving { route }
 import ../rules/typical { start_near }
-import ../world/region { Target }
+import ../world/region { Science, Target }
 
 pub view Routes() {
+  live routes = routes_in_reach()
+
+  // Routes often share a stretch, so all the dark edges go under all the lines.
   <g class="routes">
-    for i, target in planner.region.targets key i {
-      if planner.is_wanted(target.science) and planner.drives[i] is :typical(_) {
-        points = route_to(target)
-        <polyline class="casing" points={points}/>
-        <polyline class="target-{target.science.name}" points={points}/>
-      }
+    for i, (_, points) in @routes key i { <polyline class="casing" points={points}/> }
+    for i, (science, points) in @routes key i {
+      <polyline class="target-{science.name}" points={points}/>
     }
   </g>
+}
+
+fn routes_in_reach() -> List<(Science, Text)> {
+  var routes = List<(Science, Text)>()
+  for i, target in planner.region.targets {
+    if planner.is_wanted(target.science) and planner.drives[i] is :typical(_) {
+      routes.push((target.science, route_to(target)))
+    }
+  }
+
+  routes
 }
 
 fn route_to(target: Target) -> Text {

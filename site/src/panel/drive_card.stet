@@ -4,8 +4,12 @@ import ../rules/typical { Drive, Spread }
 import ../words { km, km_figure }
 import ../world/region { Science }
 
-// The distance that a whole bar stands for.
-const bar_meters = 25_000
+// The distance that a whole bar stands for. It only grows if a drive wouldn't fit.
+live bar_meters = max(25_000, planner.drives.filter_map(longest_of).max() else 0)
+
+fn longest_of(drive: Drive) -> Int? {
+  if drive is :typical(spread) { spread.long else spread.median } else { none }
+}
 
 pub view DriveCard() {
   <section class="drives" aria-labelledby="drive-title">
@@ -85,10 +89,10 @@ view Bar(spread: Spread) {
     <span
       class="range"
       style.left="{along(spread.short)}%"
-      style.right="{100.0 - along(spread.long else bar_meters)}%"
+      style.right="{100.0 - along(spread.long else @bar_meters)}%"
     ></span>
     <span class="median" style.left="{along(spread.median)}%"></span>
   </div>
 }
 
-fn along(meters: Int) -> F64 { 100.0 * F64(min(meters, bar_meters)) / F64(bar_meters) }
+fn along(meters: Int) -> F64 { 100.0 * F64(meters) / F64(@bar_meters) }

@@ -30,7 +30,7 @@ pub fn beaten_by(site: Site) -> PinNumber? {
 
 pub fn pin_current() {
   if @current is none and add(planner.region.number, planner.placement, 1) is some(number) {
-    toasts.show("Pinned as site {number}. It's in the comparison below.", duration: 3s)
+    toasts.show("Site {number} is in the comparison below.", duration: 3s)
   }
 }
 
