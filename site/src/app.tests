@@ -58,3 +58,9 @@ test "the page fits a phone, with sites pinned" {
   tab.click("Driving")
   expect not tab.overflows_horizontally(css("html"))
 }
+
+test "nothing that's done at random breaks the page" {
+  set_time_limit(180s)
+  tab = open_tab("/")
+  tab.run_random_steps(40)
+}

@@ -15,7 +15,20 @@ pub fn is_drivable(terrain: Terrain, spot: Spot) -> Bool {
 // The length of a step to one of the eight cells around, if the rover may take it. It can't cut the
 // corner of a cell that it may not enter, so it never slips through a diagonal wall.
 pub fn step_meters(terrain: Terrain, from: Spot, to: Spot) -> Int? {
-  claim result is none or (is_drivable(terrain, from) and is_drivable(terrain, to))
+  spec apart = (to.x - from.x).abs() + (to.y - from.y).abs()
+
+  // A step is allowed just when it goes to a neighbor, and every cell that it touches is drivable.
+  claim (result is not none)
+    == (from != to
+      and (to.x - from.x).abs() <= 1
+      and (to.y - from.y).abs() <= 1
+      and every x in [from.x, to.x] {
+        every y in [from.y, to.y] { is_drivable(terrain, Spot { x, y }) }
+      })
+
+  claim if result is some(meters) {
+    meters == (if apart == 1 { 100 } else { 141 })
+  }
 
   if not is_drivable(terrain, from) or not is_drivable(terrain, to) { return none }
   match ((to.x - from.x).abs(), (to.y - from.y).abs()) {

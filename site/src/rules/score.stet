@@ -28,6 +28,7 @@ pub fn Score.beats(self, other: Score) -> Bool {
   }
 
   claim if result { not identical(self, other) }
+  claim if identical(@drives, other.drives) { result == (@risk < other.risk) }
 
   @is_as_good_as(other) and not other.is_as_good_as(self)
 }
