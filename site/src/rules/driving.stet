@@ -71,6 +71,8 @@ pub fn distances_to(terrain: Terrain, target: Spot) -> Distances {
   var leads = Heap<Lead>()
   leads.push(Lead { meters: 0, spot: target }, is_nearer)
   loop {
+    // Every distance so far is that of a real drive, and every cell that could still shorten a
+    // neighbor's is among the leads.
     invariant is_sound(terrain, target, distances)
     invariant every spot: Spot { is_in_hand(terrain, distances, leads.items(), spot) }
 
@@ -94,11 +96,8 @@ pub fn distances_to(terrain: Terrain, target: Spot) -> Distances {
       spec (before, waiting) = (distances, leads.items())
       distances.set(next, meters)
       leads.push(Lead { meters, spot: next }, is_nearer)
-      proof stays_sound(terrain, target, before, distances, next, lead.spot)
       proof stays_in_hand(terrain, before, distances, waiting, leads.items(), next)
     }
-
-    prove is_settled(terrain, distances, lead.spot)
   }
 }
 
@@ -123,11 +122,7 @@ pub proof fn no_drive_is_missed(terrain: Terrain, distances: Distances, path: [S
     meters_from(distances, path[0]) is some(meters) and meters <= length
   }
 
-  if path.size > 1 {
-    no_drive_is_missed(terrain, distances, path[1..])
-    prove is_settled(terrain, distances, path[1])
-    prove is_no_shortcut(terrain, distances, path[1], path[0])
-  }
+  if path.size > 1 { no_drive_is_missed(terrain, distances, path[1..]) }
 }
 
 // If a target is fenced in by ground that the rover can't cross, nowhere outside has a distance.

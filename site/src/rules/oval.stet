@@ -72,10 +72,11 @@ pub proof fn stays_in_reach(lander: Lander, heading: Heading, east: Int, south: 
   along = east * axis.east + south * axis.south
   across = south * axis.east - east * axis.south
   unit = axis.east * axis.east + axis.south * axis.south
-  prove unit > 0
+
+  // Turning a point doesn't change its distance from the middle.
   prove along * along + across * across == (east * east + south * south) * unit
   if is_under(lander, heading, east, south) {
-    prove along * along + across * across <= a * a * unit by { cases lander }
+    prove along * along + across * across <= a * a * unit
     prove east * east + south * south <= a * a
   }
 }

@@ -41,8 +41,6 @@ pub fn Pinboard.add(
   if @number_of(region, placement) is some(number) { return number }
   if @try_adding(Pin { region, number: wanted, placement }) { return wanted }
   for number in 1..=max_pins {
-    invariant identical(self, old self)
-
     if @try_adding(Pin { region, number, placement }) { return number }
   }
 

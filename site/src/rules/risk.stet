@@ -26,7 +26,6 @@ pub fn touchdowns(terrain: Terrain, placement: Placement) -> List<Touchdown> {
     times_listed(patches, spot.x - aim.x, spot.y - aim.y)
       == (if covers(placement, spot) { 1 } else { 0 })
   } by {
-    cases spot.x.abs() < 1000 and spot.y.abs() < 1000
     stays_in_reach(lander, heading, spot.x - aim.x, spot.y - aim.y)
   }
 

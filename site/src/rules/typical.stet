@@ -84,12 +84,10 @@ fn percentile(starts: [Start], percent: Int) -> Int? {
     high = max(high, start.meters else 0)
   }
 
-  prove weight_within(starts, high) == weight_within(starts, Int.max_value())
   if 100 * weight_within(starts, high) < needed { return none }
 
   while low < high {
     invariant 0 <= low <= high and 100 * weight_within(starts, high) >= needed
-    invariant low == 0 or 100 * weight_within(starts, low - 1) < needed
 
     middle = low + (high - low) / 2
     if 100 * weight_within(starts, middle) >= needed { high = middle } else { low = middle + 1 }

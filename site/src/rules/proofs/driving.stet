@@ -55,10 +55,7 @@ proof fn one_more_step(terrain: Terrain, path: [Spot], next: Spot) {
     length_of(terrain, path + [next]) == length + step
   }
 
-  if path.size > 1 {
-    one_more_step(terrain, path[1..], next)
-    prove (path + [next])[1..] == path[1..] + [next]
-  }
+  if path.size > 1 { one_more_step(terrain, path[1..], next) }
 }
 
 // What's true of the distances at every moment of the search.
@@ -81,28 +78,6 @@ spec fn is_shortened(before: Distances, after: Distances, changed: Spot) -> Bool
     }
 }
 
-proof fn stays_sound(
-  terrain: Terrain,
-  target: Spot,
-  before: Distances,
-  after: Distances,
-  changed: Spot,
-  via: Spot,
-) {
-  require is_sound(terrain, target, before) and fits(terrain, after)
-  require is_shortened(before, after, changed) and leads_on(terrain, after, changed, via)
-  claim is_sound(terrain, target, after)
-
-  prove via != changed and meters_from(before, via) is some(rest) and rest >= 0
-  prove every spot: Spot {
-    every next: Spot {
-      if spot != changed and leads_on(terrain, before, spot, next) {
-        leads_on(terrain, after, spot, next)
-      }
-    }
-  }
-}
-
 proof fn stays_in_hand(
   terrain: Terrain,
   before: Distances,
@@ -115,13 +90,5 @@ proof fn stays_in_hand(
   require every lead in waiting { leads.has(lead) }
   claim every spot: Spot {
     if is_in_hand(terrain, before, waiting, spot) { is_in_hand(terrain, after, leads, spot) }
-  }
-
-  prove every spot: Spot {
-    every other: Spot {
-      if spot != changed and is_no_shortcut(terrain, before, spot, other) {
-        is_no_shortcut(terrain, after, spot, other)
-      }
-    }
   }
 }
