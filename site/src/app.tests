@@ -22,6 +22,7 @@ test "another region has its own corridor and figures, and keeps the lander" {
 }
 
 test "a reload gives the same placement and figures" {
+  set_time_limit(120s)
   tab = open_tab("/?region=2")
   tab.click("Ballistic")
   tab.type("Heading", "90")

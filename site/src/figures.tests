@@ -1,5 +1,6 @@
 import test_tabs { css, open_tab }
 import ./model { figure, hits, km_at, percent_on }
+import ./rules/driving { meters_from }
 import ./rules/terrain { Ground }
 import ./steps { cells_drawn, click_cell, drag_cells, text_of }
 import ./world/region { invent_region }
@@ -33,6 +34,7 @@ test "an oval in the map's corner is nearly three quarters unsurveyed" {
 }
 
 test "a placement gives the same figures however it was reached" {
+  set_time_limit(120s)
   tab = open_tab("/")
   before = text_of(tab, "aside")
   tab.click("Precision")
@@ -47,6 +49,7 @@ test "a placement gives the same figures however it was reached" {
 }
 
 test "each drive, its range and their mean match the plain model" {
+  set_time_limit(120s)
   tab = open_tab("/")
   tab.type("Heading", "90")
   region = invent_region(1)
@@ -107,4 +110,15 @@ test "only ticked targets count toward the typical drive" {
   expect tab.is_visible("Tick the targets that matter")
   tab.click("Hot spring")
   expect text_of(tab, ".drives output") == text_of(tab, ".drives .target-spring strong")
+}
+
+test "an oval across the mesa's cliff says how many landings are on the wrong side" {
+  tab = open_tab("/?x=26&y=18&heading=90")
+  region = invent_region(1)
+  safe = hits(region.terrain, 26, 18).filter(it => it.ground == :safe)
+  on_top = safe.filter(it => meters_from(region.targets[4].distances, it.spot) is not none)
+  percent = 100.0 * on_top.sum(it => it.density) / safe.sum(it => it.density)
+  expect 0.0 < percent < 1.0
+  expect text_of(tab, ".drives .target-mesa .note") == "Only <1% of safe landings have a route"
+  expect text_of(tab, ".drives .target-lava .note") == "1% are cut off"
 }

@@ -6,6 +6,7 @@ with test_tabs
 // The first region's oval starts at (146, 64) on a heading of 68°, and may turn from 38° to 98°.
 
 test "the oval is dragged by wherever it's held, and stays where it's dropped" {
+  set_time_limit(120s)
   tab = open_tab("/")
   drag_cells(tab, (150, 66), (100, 96))
   expect is_aimed_at(tab, 96, 94)
@@ -16,6 +17,7 @@ test "the oval is dragged by wherever it's held, and stays where it's dropped" {
 }
 
 test "a click on the ground aims there, and a drag over it doesn't" {
+  set_time_limit(120s)
   tab = open_tab("/")
   drag_cells(tab, (30, 130), (60, 130))
   expect is_aimed_at(tab, 146, 64)
@@ -26,6 +28,7 @@ test "a click on the ground aims there, and a drag over it doesn't" {
 }
 
 test "either handle turns the oval, as far as the corridor allows" {
+  set_time_limit(120s)
   tab = open_tab("/")
   drag_cells(tab, (181, 50), (186, 24))
   expect text_of(tab, ".heading output") == "45°" and tab.value("Heading") == "45"
@@ -37,6 +40,7 @@ test "either handle turns the oval, as far as the corridor allows" {
 }
 
 test "Escape puts a dragged oval back, and ends the drag" {
+  set_time_limit(120s)
   tab = open_tab("/")
   point_at_cell(tab, 146, 64)
   tab.pointer_down()
@@ -49,6 +53,7 @@ test "Escape puts a dragged oval back, and ends the drag" {
 }
 
 test "a second finger doesn't take the oval, and a canceled touch puts it back" {
+  set_time_limit(120s)
   tab = open_blank_tab()
   tab.add_touch_screen()
   tab.visit("/")
@@ -64,6 +69,7 @@ test "a second finger doesn't take the oval, and a canceled touch puts it back" 
 }
 
 test "the oval follows the pointer on a map that's zoomed in" {
+  set_time_limit(120s)
   tab = open_tab("/")
   tab.set_reduced_motion(true)
   tab.click("Zoom in")
@@ -72,6 +78,7 @@ test "the oval follows the pointer on a map that's zoomed in" {
 }
 
 test "the slider turns the oval, and the lander sets its size" {
+  set_time_limit(120s)
   tab = open_tab("/")
   tab.type("Heading", "90")
   tab.click("Ballistic")

@@ -60,3 +60,15 @@ test "the driving layer shows a target's surroundings as near, and the mesa as c
   expect cells_drawn(tab, ".bands .band-0").has(mesa)
   expect cells_drawn(tab, ".bands .no-route").has(lakebed)
 }
+
+test "the picture shows the mesa as high and pale, and the basin as low and dark" {
+  set_time_limit(120s)
+  tab = open_tab("/")
+  tab.click("Next region")
+  wait(50ms)
+  targets = invent_region(2).targets
+  (basin, mesa) = (targets[0].spot, targets[4].spot)
+  scale = tab.bounding_box(css("canvas")).width / 240.0
+  expect tab.color_at(css("canvas"), F64(mesa.x) * scale, F64(mesa.y) * scale).r > 165
+  expect 0 < tab.color_at(css("canvas"), F64(basin.x) * scale, F64(basin.y) * scale).r < 140
+}

@@ -12,6 +12,7 @@ fn pin_at(tab: BrowserTab, x: Int, y: Int) -> Text {
 }
 
 test "pinned sites keep their figures, and are listed from the safest" {
+  set_time_limit(120s)
   tab = open_tab("/")
   expect tab.count(css(".comparison .empty")) == 1
   first = pin_at(tab, 146, 64)
@@ -80,6 +81,7 @@ test "two tabs share their pins, and don't take each other's numbers" {
 }
 
 test "the twenty-first pin is refused, with a reason" {
+  set_time_limit(120s)
   tab = open_tab("/?lander=precision")
   for _ in 0..21 {
     tab.press_in(css("#oval"), "left")

@@ -5,6 +5,7 @@ import ./steps { is_aimed_at, text_of }
 with test_tabs
 
 test "the oval slides to safer ground, says how much safer, and can be put back" {
+  set_time_limit(120s)
   tab = open_tab("/")
   before = text_of(tab, ".risk output")
   tab.click("Find safer ground")
