@@ -122,3 +122,16 @@ test "an oval across the mesa's cliff says how many landings are on the wrong si
   expect text_of(tab, ".drives .target-mesa .note") == "Only <1% of safe landings have a route"
   expect text_of(tab, ".drives .target-lava .note") == "1% are cut off"
 }
+
+test "the meter's parts are as wide as their chances" {
+  set_time_limit(120s)
+  tab = open_tab("/")
+  width = tab.bounding_box(css(".meter")).width
+  for ground in ["steep", "crater", "boulders", "safe"] {
+    part = tab.bounding_box(css(".meter .ground-{ground}")).width
+    expect (100.0 * part / width).is_near(
+      figure(text_of(tab, ".shares .ground-{ground} .chance")),
+      1.5,
+    )
+  }
+}

@@ -1,4 +1,5 @@
 import test_tabs { css, open_blank_tab, open_tab }
+import ./model { figure }
 import ./steps { click_cell, drag_cells, is_aimed_at, point_at_cell, text_of }
 
 with test_tabs
@@ -84,4 +85,16 @@ test "the slider turns the oval, and the lander sets its size" {
   tab.click("Ballistic")
   expect tab.attribute(css(".turned"), "transform") == "rotate(0)"
   expect tab.attribute(css("#oval"), "rx") == "50" and tab.attribute(css("#oval"), "ry") == "16"
+}
+
+test "the handles' track spans the corridor, and the rings are the size that the guide says" {
+  tab = open_tab("/")
+
+  // The track is 38 cells out, from a bearing of 38° to one of 98°.
+  track = tab.attribute(css(".corridor:not([transform])"), "d") else ""
+  expect track.starts_with("M23.40 -29.94A38") and track.ends_with(" 0 0 1 37.63 5.29")
+
+  // Half of the landings are within 1.168 standard deviations, and nine tenths within 2.1.
+  expect figure(tab.attribute(css(".axis + .ring"), "rx") else "").is_near(32.0 * 1.168 / 3.0, 0.02)
+  expect figure(tab.attribute(css(".ring + .ring"), "ry") else "").is_near(12.0 * 2.1 / 3.0, 0.02)
 }

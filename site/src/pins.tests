@@ -44,6 +44,7 @@ test "a site can't be pinned twice, and its row brings back its lander and headi
   tab.type("Heading", "90")
   tab.press_in(css("#oval"), "left")
   expect tab.is_enabled("Pin this site")
+  expect tab.attribute(css(".pinned ellipse[rx='50'][ry='16']"), "transform") == "rotate(-40)"
   tab.click("Go to site 1")
   expect tab.is_disabled("Pinned as site 1") and is_aimed_at(tab, 146, 64)
   expect tab.value("Heading") == "50" and tab.attribute(css("#oval"), "rx") == "50"

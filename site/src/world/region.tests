@@ -39,3 +39,12 @@ test "a rise of 100 m across a cell is a slope of 45°, in any direction" {
   heights = Grid.filled_by(2, 2, spot => east * F64(spot.x) + south * F64(spot.y))
   expect slope_of(heights, Spot { x: 0, y: 0 }).is_near(45.0, 1e-9)
 }
+
+test "the survey has no reading inside a gap, and one everywhere else" {
+  gap = Gap { center: Point { x: 100.0, y: 80.0 }, half_width: 5.0, half_length: 20.0 }
+  terrain = survey(invent_region(1).landscape, [gap])
+  expect count_cells(
+    spot => (terrain.ground_at(spot) == :unsurveyed) != gap.has(Point.middle_of(spot))
+  ) == 0
+  expect terrain.ground_at(Spot { x: 100, y: 80 }) == :unsurveyed
+}
