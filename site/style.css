@@ -68,7 +68,7 @@ main {
 .chart { display: grid; gap: 0.7rem; align-content: start; min-width: 0 }
 
 /* Both bottom corners have controls, so toasts go in the header's free space. */
-@media (width >= 60rem) { .toasts { --toasts-inset: 0.5rem calc(50vw - 19rem) auto auto } }
+@media (width >= 60rem) { .toasts { --toasts-inset: 0.5rem calc(50vw - 14.5rem) auto auto } }
 
 .guide { width: min(54rem, 100vw - 1.5rem); max-width: none }
 .guide header { display: flex; flex-direction: row; justify-content: space-between; align-items: center }

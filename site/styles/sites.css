@@ -23,6 +23,7 @@
   place-items: center;
   width: 1.6rem;
   height: 1.6rem;
+  margin-inline-start: 4px;
   border-radius: 50%;
   background: var(--pin);
   color: var(--ink);
