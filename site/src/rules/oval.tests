@@ -1,4 +1,6 @@
+import codec
 import math { pi }
+import sha256
 
 fn weight_in(patches: [Patch], east: Int, south: Int) -> Int? {
   patches.first_where(patch => patch.east == east and patch.south == south)?.weight
@@ -44,4 +46,21 @@ test "an inner oval holds the share of the weight that it's drawn for" {
   scale = scale_holding(share)
   inside = patches.filter(it => (F64(it.east) / 50.0).hypot(F64(it.south) / 16.0) <= scale)
   expect (F64(inside.sum(it => it.weight)) / F64(patches.sum(it => it.weight))).is_near(share, 0.01)
+}
+
+// A digest of the lander's cells and weights on every heading.
+fn fingerprint(lander: Lander) -> Text {
+  var digest = sha256.Sha256()
+  for heading in 0..=180 {
+    digest.add(footprint(lander, heading).map(it => "{it.east} {it.south} {it.weight};").join(""))
+  }
+
+  codec.hex(digest.digest()[..8])
+}
+
+// Saved pins and shared links rely on these as much as on the terrain.
+test fingerprint {
+  :ballistic => "670eb1883f943780"
+  :guided    => "66302fbf53e82618"
+  :precision => "aae6480648534bcd"
 }

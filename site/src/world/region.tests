@@ -1,5 +1,7 @@
+import codec
+import sha256
 import ../rules/driving { meters_from }
-import ../rules/terrain { Ground }
+import ../rules/terrain { Ground, classify }
 
 fn count_cells(is_wanted: fn(Spot) -> Bool) -> Int {
   var count = 0
@@ -15,6 +17,31 @@ fn count_cells(is_wanted: fn(Spot) -> Bool) -> Int {
 test "a number always gives the same region, and the next number gives another" {
   expect invent_region(3).terrain == invent_region(3).terrain
   expect invent_region(3).terrain != invent_region(4).terrain
+}
+
+// A digest of all that a region's figures come from: each cell's class, the corridor and the
+// targets.
+fn fingerprint(number: RegionNumber) -> Text {
+  region = invent_region(number)
+  classes = region.terrain.cells.rows.map(row => row.map(cell => classify(cell).name).join(" "))
+  targets = region.targets.map(it => "{it.science.name} {it.spot.x} {it.spot.y}")
+  corridor = "{region.corridor.first} {region.corridor.last}"
+  codec.hex(sha256.sha256((classes + targets + [corridor]).join("\n"))[..8])
+}
+
+// Saved pins and shared links name a region by its number. If this fails, their figures have
+// changed, so give the new terrain new numbers, and don't record new digests.
+test fingerprint {
+  1    => "38b9e7206fb5391f"
+  2    => "6e7bf3aad3a5000d"
+  3    => "dbc8656c883eb24c"
+  23   => "0d2451d7e64ef5d5"
+  77   => "e8b34e238ca29208"
+  91   => "dbb2bc6839728107"
+  500  => "9c93eff56f78a931"
+  1234 => "afb95a8907cbf13c"
+  4096 => "dc72ee902f9dd981"
+  9999 => "048f2ded920499cd"
 }
 
 test "a region has every class of ground, and targets that a rover can stand on" {
