@@ -3,7 +3,7 @@ import random { Rng }
 import ../rules/driving { Distances, distances_to, is_drivable }
 import ../rules/grid { Grid, Spot, cell_meters }
 import ../rules/placement { Corridor, map_columns, map_rows }
-import ../rules/terrain { Cell, Reading, Terrain }
+import ../rules/terrain { Cell, Reading, Terrain, classify }
 import ./landforms { Gap, Point }
 import ./landscape { Landscape, any_point, between }
 
@@ -102,18 +102,30 @@ fn survey(landscape: Landscape, gaps: [Gap]) -> Terrain {
   cells = Grid.filled_by<Cell>(map_columns, map_rows, spot => {
     point = Point.middle_of(spot)
     if gaps.any(gap => gap.has(point)) { return :unsurveyed }
-    :surveyed(Reading {
-      slope: rounded_up(slope_of(heights, spot)),
-      rock_percent: rounded_up(landscape.rocks_at(point)),
-      is_in_crater: landscape.is_in_crater(point),
-    })
+    surveyed(slope_of(heights, spot), landscape.rocks_at(point), landscape.is_in_crater(point))
   })
 
   Terrain { cells }
 }
 
-// Rounding up keeps a reading that's just over a limit from passing it.
-fn rounded_up(reading: F64) -> u8 { u8(reading.ceil().to_int_clamped(0, 100)) }
+fn surveyed(degrees: F64, rock_percent: F64, is_in_crater: Bool) -> Cell {
+  // Rounding moves no measurement across a limit, in either direction.
+  claim (classify(result) == :safe)
+    == (degrees <= 10.0 and rock_percent <= 12.0 and not is_in_crater)
+  claim (classify(result) != :steep) == (degrees <= 20.0)
+
+  :surveyed(Reading {
+    slope: rounded_up(degrees),
+    rock_percent: rounded_up(rock_percent),
+    is_in_crater,
+  })
+}
+
+// Rounding up keeps a reading that's just over a limit from passing it. One that isn't a number
+// counts as the worst.
+fn rounded_up(reading: F64) -> u8 {
+  if reading <= 100.0 { u8(reading.ceil().to_int_clamped(0, 100)) } else { 100 }
+}
 
 // A cell's slope in degrees, from the heights of its four corners.
 fn slope_of(heights: Grid<F64>, spot: Spot) -> F64 {

@@ -75,3 +75,43 @@ test "the survey has no reading inside a gap, and one everywhere else" {
   ) == 0
   expect terrain.ground_at(Spot { x: 100, y: 80 }) == :unsurveyed
 }
+
+fn class_of(degrees: F64, rock_percent: F64) -> Ground {
+  classify(surveyed(degrees, rock_percent, false))
+}
+
+test "a measurement that's just over a limit doesn't pass, and one that's on it does" {
+  expect class_of(10.0, 12.0) == :safe
+  expect class_of(10.001, 0.0) == :slope and class_of(0.0, 12.001) == :boulders
+  expect class_of(20.0, 0.0) == :slope and class_of(20.001, 0.0) == :steep
+}
+
+test "a measurement that isn't a number is never safe" {
+  expect class_of(F64.nan(), 0.0) == :steep and class_of(0.0, F64.nan()) == :boulders
+}
+
+// The class of the ground itself, with nothing rounded. The slope is taken along the diagonals.
+fn true_class(landscape: Landscape, heights: List<List<F64>>, x: Int, y: Int) -> Ground {
+  (one_way, other_way) =
+    (heights[y + 1][x + 1] - heights[y][x], heights[y + 1][x] - heights[y][x + 1])
+  gradient = one_way.hypot(other_way) / (100.0 * (2.0).sqrt())
+  middle = Point { x: F64(x) + 0.5, y: F64(y) + 0.5 }
+  if gradient > (20.0).to_radians().tan() { return :steep }
+  if landscape.craters.any(
+    it => (it.center.x - middle.x).hypot(it.center.y - middle.y) <= it.radius
+  ) {
+    return :crater
+  }
+
+  if landscape.rocks_at(middle) > 12.0 { return :boulders }
+  if gradient > (10.0).to_radians().tan() { :slope } else { :safe }
+}
+
+test "each surveyed cell has the class of the ground that's there" {
+  region = invent_region(each(1, 23))
+  heights = region.landscape.heights(1).rows
+  expect count_cells(spot => {
+    ground = region.terrain.ground_at(spot)
+    ground != :unsurveyed and ground != true_class(region.landscape, heights, spot.x, spot.y)
+  }) == 0
+}
