@@ -50,8 +50,22 @@ pub spec fn is_under(lander: Lander, heading: Heading, east: Int, south: Int) ->
     <= a * a * b * b * (axis.east * axis.east + axis.south * axis.south)
 }
 
+// A cell's weight is the curve's height at the ring that's nearest to its (along / a)² + (across /
+// b)².
+pub spec fn bell_weight(lander: Lander, heading: Heading, east: Int, south: Int) -> Int {
+  opaque
+
+  (a, b, axis) = (lander.half_length, lander.half_width, axes[heading])
+  along = east * axis.east + south * axis.south
+  across = south * axis.east - east * axis.south
+  out = (along * b) * (along * b) + (across * a) * (across * a)
+  edge = a * a * b * b * (axis.east * axis.east + axis.south * axis.south)
+  bell_curve.get((out * rings + edge / 2) / edge) else 0
+}
+
 fn weight_at(lander: Lander, heading: Heading, east: Int, south: Int) -> Weight? {
   claim (result is not none) == is_under(lander, heading, east, south)
+  claim if result is some(weight) { weight == bell_weight(lander, heading, east, south) }
 
   axis = axes[heading]
   along = (east * axis.east + south * axis.south) * lander.half_width
@@ -92,6 +106,12 @@ pub fn footprint(lander: Lander, heading: Heading) -> List<Patch> {
       times_listed(result, x, y) == (if is_under(lander, heading, x, y) { 1 } else { 0 })
     }
   }
+
+  claim every patch in result {
+    patch.weight == bell_weight(lander, heading, patch.east, patch.south)
+  }
+
+  claim not result.is_empty()
 
   reach = lander.half_length
   prove every x: Int {

@@ -24,7 +24,7 @@ test "a heading of 45° points to the north-east" {
 
 test "the cells and their weights match a bell curve that's worked out in floats" {
   lander = each(Lander.ballistic, Lander.guided, Lander.precision)
-  heading = each(0, 1, 37, 90, 133, 180)
+  heading = each(0..=180)
   patches = footprint(lander, heading)
   (a, b) = (F64(lander.half_length), F64(lander.half_width))
   expect F64(patches.size).is_near(pi * a * b, 0.02 * pi * a * b)
@@ -37,6 +37,20 @@ test "the cells and their weights match a bell curve that's worked out in floats
     expected = 10_000.0 * (-(along * along + across * across) / 2.0).exp()
     expect along.hypot(across) < 3.01
     expect F64(patch.weight).is_near(expected, 0.025 * expected)
+  }
+}
+
+test "no cell that's well inside the oval is left out, on any heading" {
+  lander = each(Lander.ballistic, Lander.guided, Lander.precision)
+  heading = each(0..=180)
+  listed = Set.of(footprint(lander, heading).map(patch => (patch.east, patch.south)))
+  angle = F64(heading).to_radians()
+  for south in -60..=60 {
+    for east in -60..=60 {
+      along = (F64(east) * angle.sin() - F64(south) * angle.cos()) / F64(lander.half_length)
+      across = (F64(east) * angle.cos() + F64(south) * angle.sin()) / F64(lander.half_width)
+      if along.hypot(across) < 0.997 { expect listed.has((east, south)) }
+    }
   }
 }
 

@@ -1,6 +1,6 @@
 // Weighs the ground under the oval by its chance of being hit.
 import ./grid { Spot }
-import ./oval { Patch, Weight, footprint, is_under, stays_in_reach, times_listed }
+import ./oval { Patch, Weight, bell_weight, footprint, is_under, stays_in_reach, times_listed }
 import ./placement { Aim, Placement }
 import ./terrain { Ground, Terrain }
 
@@ -19,6 +19,8 @@ pub fn touchdowns(terrain: Terrain, placement: Placement) -> List<Touchdown> {
   }
 
   claim every touchdown in result { touchdown.ground == terrain.ground_at(touchdown.spot) }
+  claim every touchdown in result { touchdown.weight == weight_of(placement, touchdown.spot) }
+  claim not result.is_empty()
 
   (lander, aim, heading) = (placement.lander, placement.aim, placement.heading)
   patches = footprint(lander, heading)
@@ -34,6 +36,15 @@ pub fn touchdowns(terrain: Terrain, placement: Placement) -> List<Touchdown> {
 
 pub spec fn covers(placement: Placement, spot: Spot) -> Bool {
   is_under(placement.lander, placement.heading, spot.x - placement.aim.x, spot.y - placement.aim.y)
+}
+
+pub spec fn weight_of(placement: Placement, spot: Spot) -> Int {
+  bell_weight(
+    placement.lander,
+    placement.heading,
+    spot.x - placement.aim.x,
+    spot.y - placement.aim.y,
+  )
 }
 
 // A search that tries many aims can work out the footprint once, and call this for each.
@@ -136,6 +147,13 @@ fn share_of(under: [Touchdown], ground: Ground) -> Share {
 
 fn weight_before(under: [Touchdown], ground: Ground) -> Int {
   under.sum(it => if Int(it.ground) < Int(ground) { Int(it.weight) } else { 0 })
+}
+
+// From the survey to the figure: the risk is never zero while the oval covers a cell that has no
+// reading, whether that's in a gap or off the map.
+pub proof fn unsurveyed_is_a_risk(terrain: Terrain, placement: Placement, spot: Spot) {
+  require covers(placement, spot) and terrain.cells.get(spot) is not some(:surveyed(_))
+  claim if risk(touchdowns(terrain, placement)) returns chance { chance > 0 }
 }
 
 // Nothing but the terrain and the placement can affect the risk.

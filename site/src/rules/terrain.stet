@@ -26,6 +26,10 @@ pub fn classify(cell: Cell) -> Ground {
 
   // No other hazard can hide a slope that would stop the rover.
   claim if cell is :surveyed(found) { (result == :steep) == (found.slope > 20) }
+  claim if cell is :surveyed(found) and found.slope <= 20 {
+    (result == :crater) == found.is_in_crater
+      and (result == :boulders) == (found.rock_percent > 12 and not found.is_in_crater)
+  }
 
   match cell {
     :unsurveyed => :unsurveyed
@@ -42,6 +46,7 @@ pub data Terrain { cells: Grid<Cell> }
 // The survey stops at the map's edge, so everything beyond it is unsurveyed.
 pub fn Terrain.ground_at(self, spot: Spot) -> Ground {
   claim (result == :unsurveyed) == (@cells.get(spot) is not some(:surveyed(_)))
+  claim if @cells.get(spot) is some(cell) { result == classify(cell) }
 
   if @cells.get(spot) is some(cell) { classify(cell) } else { :unsurveyed }
 }
