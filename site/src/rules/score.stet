@@ -4,7 +4,11 @@
 // safe landings can't reach.
 pub data Score { risk: Int, drives: List<Int?> }
 
-pub fn Score.targets_reached(self) -> Int { @drives.count(meters => meters is not none) }
+pub fn Score.targets_reached(self) -> Int {
+  claim result == @drives.size - @drives.count(meters => meters is none)
+
+  @drives.count(meters => meters is not none)
+}
 
 // The mean of the typical drives to the targets that the site reaches.
 pub fn Score.drive(self) -> Int? {
@@ -21,6 +25,11 @@ pub fn Score.drive(self) -> Int? {
 // A site's mean drive gets shorter when a far target drops out of its reach. So one site only beats
 // another if it reaches every target that the other does.
 pub fn Score.beats(self, other: Score) -> Bool {
+  // It wins just when it's worse in none of the three ways, and better in one.
+  claim result
+    == (not (other.risk < @risk or is_nearer(other, self) or reaches_more(other, self))
+      and (@risk < other.risk or is_nearer(self, other) or reaches_more(self, other)))
+
   claim if result { @risk <= other.risk }
   claim if result and other.drive() is some(theirs) { @drive() is some(ours) and ours <= theirs }
   claim if result {
@@ -33,7 +42,40 @@ pub fn Score.beats(self, other: Score) -> Bool {
   @is_as_good_as(other) and not other.is_as_good_as(self)
 }
 
+// A site that reaches nothing has the longest drive.
+pub spec fn is_nearer(site: Score, other: Score) -> Bool {
+  site.drive() is some(ours) and (if other.drive() is some(theirs) { ours < theirs })
+}
+
+// The site reaches some target that the other doesn't.
+pub spec fn reaches_more(site: Score, other: Score) -> Bool {
+  any i in 0..site.drives.size {
+    site.drives[i] is not none and other.drives.get(i) is not some(some(_))
+  }
+}
+
+// Wins never go round in a circle, which would leave every site beaten.
+pub proof fn wins_go_one_way(a: Score, b: Score, c: Score) {
+  claim if a.beats(b) { not b.beats(a) }
+  claim if a.beats(b) and b.beats(c) { a.beats(c) }
+}
+
+// The position of the safest site that beats this one. Of two as safe, it's the nearer.
+pub fn Score.beaten_by(self, sites: [Score]) -> Int? {
+  claim (result is none) == every site in sites { not site.beats(self) }
+  claim if result is some(at) {
+    0 <= at < sites.size and sites[at].beats(self) and every site in sites {
+      if site.beats(self) { sites[at].risk <= site.risk }
+    }
+  }
+
+  rivals = List.filled_by(sites.size, at => at).filter(at => sites[at].beats(self))
+  rivals.min_by(at => (sites[at].risk, sites[at].drive() else Int.max_value()))
+}
+
 fn Score.is_as_good_as(self, other: Score) -> Bool {
+  claim result == not (other.risk < @risk or is_nearer(other, self) or reaches_more(other, self))
+
   for i, theirs in other.drives {
     if theirs is not none and @drives.get(i) is not some(some(_)) { return false }
   }

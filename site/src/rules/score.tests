@@ -21,3 +21,14 @@ test "a tie or a trade-off has no winner" {
 test "losing a far target doesn't make a site the better one" {
   expect not site(10, [500, none]).beats(site(20, [600, 9000]))
 }
+
+test "a site that reaches nothing beats no site that reaches something, however safe it is" {
+  expect not site(0, [none, none]).beats(site(999, [none, 50_000]))
+}
+
+test "the rival that's named is the safest, then the nearest, then the first" {
+  beaten = site(50, [900])
+  expect beaten.beaten_by([site(40, [100]), site(30, [800]), site(10, [901])]) == 1
+  expect beaten.beaten_by([site(30, [800]), beaten, site(30, [700]), site(30, [700])]) == 2
+  expect beaten.beaten_by([beaten]) is none and beaten.beaten_by([]) is none
+}

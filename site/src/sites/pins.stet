@@ -24,8 +24,7 @@ fn site_for(pin: Pin) -> Site {
 
 // The safest of the sites that beat this one.
 pub fn beaten_by(site: Site) -> PinNumber? {
-  rivals = @sites.filter(other => other.score.beats(site.score))
-  rivals.min_by(rival => (rival.score.risk, rival.score.drive() else Int.max_value()))?.number
+  @sites[try site.score.beaten_by(@sites.map(other => other.score))].number
 }
 
 pub fn pin_current() {
