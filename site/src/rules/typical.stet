@@ -36,6 +36,18 @@ pub spec fn safe_weight_within(under: [Touchdown], distances: Distances, limit: 
   })
 }
 
+// This is the shortest drive that the given percent of the safe landings are within.
+pub spec fn is_percentile(
+  under: [Touchdown],
+  distances: Distances,
+  percent: Int,
+  meters: Int,
+) -> Bool {
+  wanted = percent * under.sum(it => if it.ground == :safe { Int(it.weight) } else { 0 })
+  100 * safe_weight_within(under, distances, meters) >= wanted
+    and (meters == 0 or 100 * safe_weight_within(under, distances, meters - 1) < wanted)
+}
+
 // A landing that has no route counts as the longest drive of all. Leaving those out would make a
 // site look better for each landing that it strands.
 pub fn drive(under: [Touchdown], distances: Distances) -> Drive {
@@ -44,11 +56,36 @@ pub fn drive(under: [Touchdown], distances: Distances) -> Drive {
     it.ground != :safe or meters_from(distances, it.spot) is none
   }
 
-  claim (result is :mostly_unreachable(_))
-    == (0 < 2 * safe_weight_within(under, distances, Int.max_value()) < safe)
+  spec routed = safe_weight_within(under, distances, Int.max_value())
+  claim (result is :mostly_unreachable(_)) == (0 < 2 * routed < safe)
   claim if result is :typical(spread) {
     2 * safe_weight_within(under, distances, spread.median) >= safe
       and (spread.median == 0 or 2 * safe_weight_within(under, distances, spread.median - 1) < safe)
+  }
+
+  // The range runs from a tenth of the landings to nine tenths, if that many have a route.
+  claim if result is :typical(spread) { is_percentile(under, distances, 10, spread.short) }
+  claim if result is :typical(spread) {
+    if spread.long is some(long) {
+      is_percentile(under, distances, 90, long)
+    } else {
+      10 * routed < 9 * safe
+    }
+  }
+
+  // The percent with a route is rounded down, so it's never 100 while one landing is stranded.
+  claim if result is :mostly_unreachable(percent) {
+    percent * safe <= 100 * routed < (percent + 1) * safe
+  }
+
+  claim if result is :typical(Spread { percent_with_route: percent, .. }) {
+    percent * safe <= 100 * routed < (percent + 1) * safe
+  }
+
+  claim if result is :typical(spread) {
+    (spread.percent_with_route == 100) == every it in under {
+      it.ground != :safe or meters_from(distances, it.spot) is not none
+    }
   }
 
   starts = under
@@ -58,13 +95,19 @@ pub fn drive(under: [Touchdown], distances: Distances) -> Drive {
     weight_within(starts, limit) == safe_weight_within(under, distances, limit)
   }
 
+  prove starts.sum(start => Int(start.weight)) == safe
+
   with_route = weight_within(starts, Int.max_value())
   if with_route == 0 { return :unreachable }
 
   percent_with_route = 100 * with_route / starts.sum(start => Int(start.weight))
+  prove percent_with_route * safe <= 100 * routed < (percent_with_route + 1) * safe
   median = percentile(starts, 50) else return :mostly_unreachable(percent_with_route)
   short = percentile(starts, 10) else panic("a tenth is less than a half")
-  :typical(Spread { short, median, long: percentile(starts, 90), percent_with_route })
+  long = percentile(starts, 90)
+  prove is_percentile(under, distances, 10, short)
+  prove if long is some(meters) { is_percentile(under, distances, 90, meters) }
+  :typical(Spread { short, median, long, percent_with_route })
 }
 
 // The shortest distance that this percent of the weight is within, found by halving.
@@ -98,6 +141,15 @@ fn percentile(starts: [Start], percent: Int) -> Int? {
 
 // Where the map draws a route from: the safe touchdown with one that's nearest to the aim point.
 pub fn start_near(aim: Spot, under: [Touchdown], distances: Distances) -> Spot? {
+  claim (result is none) == every it in under {
+    it.ground != :safe or meters_from(distances, it.spot) is none
+  }
+
+  claim if result is some(start) {
+    meters_from(distances, start) is not none
+      and any it in under { it.spot == start and it.ground == :safe }
+  }
+
   starts = under.filter(it => it.ground == :safe and meters_from(distances, it.spot) is not none)
   starts.min_by(it => (it.spot.x - aim.x).pow(2) + (it.spot.y - aim.y).pow(2))?.spot
 }

@@ -1,6 +1,6 @@
 // A region to land in: its survey, its science targets and the approach that the orbit allows.
 import random { Rng }
-import ../rules/driving { Distances, distances_to, is_drivable }
+import ../rules/driving { Distances, distances_to, is_complete, is_drivable }
 import ../rules/grid { Grid, Spot, cell_meters }
 import ../rules/placement { Corridor, map_columns, map_rows }
 import ../rules/terrain { Cell, Reading, Terrain, classify }
@@ -39,6 +39,13 @@ const last_names: List<Text> = [
 ]
 
 export fn invent_region(number: RegionNumber) -> Region {
+  claim result.number == number
+
+  // What's proved about drives only holds for distances to that target, over this same terrain.
+  claim every target in result.targets {
+    is_complete(result.terrain, target.spot, target.distances)
+  }
+
   var rng = random.new(number)
   var landscape = Landscape.invent(edit rng)
   sites = Science.all.map(science => (science, place_of(science, landscape)))
