@@ -7,6 +7,9 @@ import ./world/region { invent_region }
 
 with test_tabs
 
+const cut_off = "Cut off by steep slopes or unsurveyed ground"
+const no_start = "The oval has no safe ground to start from"
+
 test "the risk, each class and the cells that are drawn match the plain model" {
   // This oval has some of every class under it.
   tab = open_tab("/?x=40&y=60&heading=90")
@@ -78,8 +81,7 @@ test "each drive, its range and their mean match the plain model" {
 test "the mesa is unreachable from the plain, and the plain from the mesa" {
   tab = open_tab("/")
   expect text_of(tab, ".drives .target-mesa strong") == "Unreachable"
-  expect text_of(tab, ".drives .target-mesa .note")
-    == "Cut off by steep slopes or unsurveyed ground"
+  expect text_of(tab, ".drives .target-mesa .note") == cut_off
   expect text_of(tab, ".map .cut-off text") == "Mesa caprock|unreachable"
   expect tab.count(css(".routes .target-mesa")) == 0
 
@@ -88,6 +90,40 @@ test "the mesa is unreachable from the plain, and the plain from the mesa" {
   expect figure(text_of(tab, ".drives .target-mesa strong")) < 1.0
   expect text_of(tab, ".drives .target-lava strong") == "Mostly unreachable"
   expect tab.count(css(".routes .target-mesa")) == 1 and tab.count(css(".routes .target-lava")) == 0
+}
+
+test "an oval that's all safe blames the ground between for a target that it can't reach" {
+  tab = open_tab("/?lander=precision&x=192&y=90&heading=90")
+  expect text_of(tab, ".risk output") == "0.0%"
+  expect text_of(tab, ".drives .cut-off :is(label, strong, .note)")
+    == "Mesa caprock|Unreachable|{cut_off}"
+}
+
+test "the oval itself is blamed only once its last safe cell has gone" {
+  tab = open_tab("/?region=24&lander=precision&x=0&y=34&heading=62")
+  expect text_of(tab, ".shares .ground-safe .cells") == "1 cell"
+  expect text_of(tab, ".drives .target-mesa .note") == cut_off and not tab.is_visible(no_start)
+
+  tab.press_in(css("#oval"), "down")
+  expect text_of(tab, ".shares .ground-safe .cells") == "0 cells"
+  expect text_of(tab, "aside output") == "100.0%|None"
+  expect tab.texts(css(".drives strong")) == List.filled(5, Text("Unreachable"))
+  expect tab.texts(css(".drives .note")) == List.filled(5, Text(no_start))
+  expect tab.count(css(".map .cut-off")) == 5 and tab.count(css(".routes .casing")) == 0
+}
+
+test "a basin with no way in is unreachable, and is left out of the mean" {
+  tab = open_tab("/?region=23&x=150&y=130&heading=90")
+  expect text_of(tab, ".drives .target-lakebed :is(strong, .note)") == "Unreachable|{cut_off}"
+  expect text_of(tab, ".map .cut-off text") == "Lakebed clays|unreachable|Mesa caprock|unreachable"
+  expect text_of(tab, ".drives h2 small") == "Mean for the 3 in reach, of 5 ticked"
+  expect tab.count(css(".routes .casing")) == 3 and tab.count(css(".routes .target-lakebed")) == 0
+}
+
+test "a target that a few landings can reach isn't marked unreachable on the map" {
+  tab = open_tab("/?region=23&x=90&y=40&heading=80")
+  expect text_of(tab, ".drives .target-lakebed strong") == "Mostly unreachable"
+  expect text_of(tab, ".map .cut-off text") == "Mesa caprock|unreachable"
 }
 
 test "a route runs from the aim point to its target" {
