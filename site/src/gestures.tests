@@ -53,6 +53,16 @@ test "Escape puts a dragged oval back, and ends the drag" {
   expect is_aimed_at(tab, 146, 64)
 }
 
+test "a drag that's canceled in another region keeps to that region's corridor" {
+  set_time_limit(120s)
+  tab = open_tab("/")
+  point_at_cell(tab, 146, 64)
+  tab.pointer_down()
+  tab.press_in("Next region", "enter")
+  tab.press("escape")
+  expect text_of(tab, ".region small, .heading output") == "Region 2|85°"
+}
+
 test "a second finger doesn't take the oval, and a canceled touch puts it back" {
   set_time_limit(120s)
   tab = open_blank_tab()

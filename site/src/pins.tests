@@ -1,4 +1,4 @@
-import test_tabs { BrowserTab, css, open_tab }
+import test_tabs { BrowserTab, css, open_blank_tab, open_tab }
 import ./model { figure }
 import ./steps { is_aimed_at, point_at_cell, text_of }
 
@@ -79,6 +79,40 @@ test "two tabs share their pins, and don't take each other's numbers" {
   expect other.is_disabled("Pinned as site 2") and one.count(css(".site-name")) == 2
   one.click("Remove site 2")
   expect other.is_enabled("Pin this site")
+}
+
+// Opens the page on a pin that was saved by hand.
+fn open_with_pin(x: Int, heading: Int) -> BrowserTab {
+  placement = `{"lander":"guided","aim":{"x":X,"y":64},"heading":H}`
+    .replace("X", "{x}")
+    .replace("H", "{heading}")
+  tab = open_blank_tab()
+  tab.store(
+    :local,
+    "landing-ellipse-pins",
+    `{"pins":[{"region":1,"number":1,"placement":` + placement + "}]}",
+  )
+  tab.visit("/")
+  tab
+}
+
+test "a saved heading outside the corridor is scored and drawn at the corridor's side" {
+  (saved, allowed) = each((170, 98), (0, 38))
+  tab = open_with_pin(146, saved)
+  expect tab.has_text(css(".site-name"), "Guided, heading {allowed}°")
+  expect tab.attribute(css(".pinned ellipse"), "transform") == "rotate({allowed - 90})"
+
+  tab.click("Go to site 1")
+  expect text_of(tab, ".heading output") == "{allowed}°" and tab.is_disabled("Pinned as site 1")
+  expect text_of(tab, ".site-risk, .site-drive") == text_of(tab, "aside output")
+  tab.click("Remove site 1")
+  expect tab.count(css(".site-name")) == 0
+}
+
+test "a saved pin that's off the map, or has no real heading, is never scored" {
+  (x, heading, sites) = each((239, 68, 1), (240, 68, 0), (146, 181, 0))
+  tab = open_with_pin(x, heading)
+  expect tab.count(css(".site-name")) == sites and tab.is_enabled("Pin this site")
 }
 
 test "the twenty-first pin is refused, with a reason" {

@@ -13,6 +13,9 @@ pub var region = invent_region(link.linked_region())
 pub var plan = link.linked_plan(first_plan(@region))
 var left_out = link.linked_left_out()
 
+// A plan keeps to its own corridor, so that has to be the region's.
+tested claim @plan.corridor == @region.corridor
+
 pub live placement = @plan.placement
 pub live under = touchdowns(@region.terrain, @placement)
 pub live risk = risks.risk(@under)

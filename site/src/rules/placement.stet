@@ -36,6 +36,8 @@ pub fn Plan.new(corridor: Corridor, wanted: Placement) -> Plan {
   claim result.corridor == corridor
   claim result.placement.aim == wanted.aim and result.placement.lander == wanted.lander
   claim if corridor.first <= wanted.heading <= corridor.last { result.placement == wanted }
+  claim if wanted.heading < corridor.first { result.placement.heading == corridor.first }
+  claim if wanted.heading > corridor.last { result.placement.heading == corridor.last }
 
   heading = wanted.heading.clamp(corridor.first, corridor.last)
   Plan { corridor, placement: Placement { ..wanted, heading } }
@@ -43,6 +45,7 @@ pub fn Plan.new(corridor: Corridor, wanted: Placement) -> Plan {
 
 pub fn Plan.aimed_at(self, spot: Spot) -> Plan {
   claim result.corridor == @corridor and result.placement.heading == @placement.heading
+  claim result.placement.lander == @placement.lander
   claim if 0 <= spot.x < map_columns and 0 <= spot.y < map_rows { result.placement.aim == spot }
 
   aim = Spot { x: spot.x.clamp(0, map_columns - 1), y: spot.y.clamp(0, map_rows - 1) }
@@ -51,6 +54,7 @@ pub fn Plan.aimed_at(self, spot: Spot) -> Plan {
 
 pub fn Plan.turned_to(self, degrees: Int) -> Plan {
   claim result.corridor == @corridor and result.placement.aim == @placement.aim
+  claim result.placement.lander == @placement.lander
   claim if @corridor.first <= degrees <= @corridor.last { result.placement.heading == degrees }
 
   Plan(@corridor, Placement { ..@placement, heading: degrees.clamp(0, 180) })

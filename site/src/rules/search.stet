@@ -10,6 +10,11 @@ fn risk_of(terrain: Terrain, plan: Plan) -> PerMille { risk(touchdowns(terrain, 
 pub fn safer_step(terrain: Terrain, plan: Plan) -> Plan? {
   claim if result is some(next) { risk_of(terrain, next) < risk_of(terrain, plan) }
 
+  // It never gains by changing to a more exact lander, or by leaving the corridor.
+  claim if result is some(next) {
+    next.placement.lander == plan.placement.lander and next.corridor == plan.corridor
+  }
+
   now = risk_of(terrain, plan)
   for stride in [1, 2, 4, 8] {
     best = moves_from(plan, stride).min_by(move => risk_of(terrain, move)) else continue
@@ -20,6 +25,10 @@ pub fn safer_step(terrain: Terrain, plan: Plan) -> Plan? {
 }
 
 fn moves_from(plan: Plan, stride: Int) -> List<Plan> {
+  claim every move in result {
+    move.placement.lander == plan.placement.lander and move.corridor == plan.corridor
+  }
+
   Placement { aim, heading, .. } = plan.placement
   var moves: List<Plan> = [
     plan.turned_to(heading - 2 * stride),
