@@ -23,6 +23,14 @@ fn clash(a: Pin, b: Pin) -> Bool {
   a.region == b.region and (a.number == b.number or a.placement == b.placement)
 }
 
+// This says what the board's claim means without `clash`, which the code relies on too.
+pub proof fn pins_differ(board: Pinboard, earlier: Int, later: Int) {
+  require 0 <= earlier < later < board.pins.size
+
+  spec (a, b) = (board.pins[earlier], board.pins[later])
+  claim if a.region == b.region { a.number != b.number and a.placement != b.placement }
+}
+
 pub fn Pinboard.number_of(self, region: Int, placement: Placement) -> PinNumber? {
   @pins.first_where(pin => pin.region == region and pin.placement == placement)?.number
 }
@@ -38,6 +46,23 @@ pub fn Pinboard.add(
   claim if result is some(number) { @pins.has(Pin { region, number, placement }) }
   claim every pin in old @pins { @pins.has(pin) }
 
+  spec was_pinned = any pin in old @pins { pin.region == region and pin.placement == placement }
+  claim (result is none)
+    == (not was_pinned and every number: PinNumber { is_taken(old @pins, region, number) })
+  claim if result is some(number) and not was_pinned {
+    @pins == old @pins + [Pin { region, number, placement }]
+  } else {
+    identical(self, old self)
+  }
+
+  claim if result is some(number) and not was_pinned {
+    if is_taken(old @pins, region, wanted) {
+      every lower in 1..number { is_taken(old @pins, region, lower) }
+    } else {
+      number == wanted
+    }
+  }
+
   if @number_of(region, placement) is some(number) { return number }
   if @try_adding(Pin { region, number: wanted, placement }) { return wanted }
   for number in 1..=max_pins {
@@ -45,6 +70,10 @@ pub fn Pinboard.add(
   }
 
   none
+}
+
+pub spec fn is_taken(pins: [Pin], region: Int, number: Int) -> Bool {
+  any pin in pins { pin.region == region and pin.number == number }
 }
 
 fn Pinboard.try_adding(edit self, pin: Pin) -> Bool {
