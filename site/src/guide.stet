@@ -41,7 +41,7 @@ view Explanation() {
     "The ground is made up, in cells {cell_meters} m across. Each cell whose center is under the oval "
     "goes in one class, the first in the list that fits, and is weighted by its chance of being hit. "
     "The risk is the chance of any class but Safe, rounded up. Unsurveyed ground is never safe. "
-    "The risk map tries an aim at every second cell, with the current lander and heading."
+    "The risk map tries an aim at every cell, with the current lander and heading."
   </p>
   <h3>"The drive"</h3>
   <p>

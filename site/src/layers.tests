@@ -1,7 +1,11 @@
-import test_tabs { css, open_tab, wait }
+import test_tabs { BrowserTab, css, open_tab, wait }
 import ./model { hits, percent_on }
+import ./rules/grid { Spot }
+import ./rules/oval { Heading, Lander }
+import ./rules/placement { Placement }
+import ./rules/risk { risk, touchdowns }
 import ./rules/terrain { Ground, classify }
-import ./steps { cells_drawn }
+import ./steps { cells_drawn, text_of }
 import ./world/region { invent_region }
 
 with test_tabs
@@ -36,7 +40,7 @@ test "the risk map's bands match the plain model, and it says when it's out of d
 
   terrain = invent_region(1).terrain
   for band, (low, high) in [(0.0, 2.0), (2.0, 5.0), (5.0, 10.0), (10.0, 20.0), (20.0, 100.0)] {
-    aims = cells_drawn(tab, ".bands .band-{band}").filter(aim => aim.x % 2 == 0 and aim.y % 2 == 0)
+    aims = cells_drawn(tab, ".bands .band-{band}")
     for aim in [aims[0], aims[aims.size / 2], aims[aims.size - 1]] {
       expect low - 0.15 <= 100.0 - percent_on(hits(terrain, aim.x, aim.y), :safe) < high
     }
@@ -46,6 +50,48 @@ test "the risk map's bands match the plain model, and it says when it's out of d
   expect tab.is_visible("Working it out…") and tab.count(css(".bands.stale")) == 1
   tab.click("Next region")
   expect tab.count(css(".bands")) == 0
+}
+
+// Checks 20 aims from each band against the risk of that placement.
+fn expect_risk_map(tab: BrowserTab, region: Int, lander: Lander, heading: Heading) {
+  wait(150ms)
+  expect tab.is_visible("Risk if aimed there")
+  terrain = invent_region(region).terrain
+  var drawn = 0
+  for band, (low, high) in [(0, 20), (20, 50), (50, 100), (100, 200), (200, 1001)] {
+    aims = cells_drawn(tab, ".bands .band-{band}")
+    drawn += aims.size
+    for some_aims in aims.chunks(aims.size / 20 + 1) {
+      aim = some_aims[0]
+      expect low <= risk(touchdowns(terrain, Placement { lander, aim, heading })) < high
+    }
+  }
+
+  expect drawn == 240 * 160
+}
+
+test "the risk map follows the lander, the heading and the region" {
+  set_time_limit(120s)
+  tab = open_tab("/")
+  tab.click("Risk map")
+  for lander in Lander.all {
+    tab.click(lander.label)
+    expect_risk_map(tab, 1, lander, 68)
+  }
+
+  tab.type("Heading", "38")
+  expect_risk_map(tab, 1, :precision, 38)
+  tab.click("Next region")
+  expect_risk_map(tab, 2, :precision, 115)
+}
+
+test "an aim on the risk map has its own color, and not a safer neighbor's" {
+  (x, y, figure, band) = each((199, 97, "5.6%", 2), (198, 96, "1.9%", 0))
+  tab = open_tab("/?lander=precision&x={x}&y={y}&heading=68")
+  tab.click("Risk map")
+  wait(150ms)
+  expect text_of(tab, ".risk output") == figure
+  expect cells_drawn(tab, ".bands .band-{band}").has(Spot { x, y })
 }
 
 test "the driving layer shows a target's surroundings as near, and the mesa as cut off" {

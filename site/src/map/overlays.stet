@@ -1,7 +1,6 @@
 // What's painted over the whole terrain.
 import ../planner
 import ../rules/driving { meters_from }
-import ../rules/risk_map { risk_near }
 import ../rules/terrain { Ground }
 import ./layers { band_of }
 import ./outlines { outline_where }
@@ -52,7 +51,7 @@ view RiskBands() {
     for band in 0..layers.band_count {
       <path
         class="band-{band}"
-        d={outline_where(aim => band_of(risk_near(risks, aim), layers.risk_limits) == band)}
+        d={outline_where(aim => band_of(risks.at(aim), layers.risk_limits) == band)}
       />
     }
   </g>

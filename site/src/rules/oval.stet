@@ -111,6 +111,10 @@ pub fn footprint(lander: Lander, heading: Heading) -> List<Patch> {
     patch.weight == bell_weight(lander, heading, patch.east, patch.south)
   }
 
+  claim every patch in result {
+    max(patch.east.abs(), patch.south.abs()) <= lander.half_length
+  }
+
   claim not result.is_empty()
 
   reach = lander.half_length

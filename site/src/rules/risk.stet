@@ -83,7 +83,7 @@ pub fn risk(under: [Touchdown]) -> PerMille {
   rounded_up(whole - weight_on(under, :safe), whole)
 }
 
-fn rounded_up(part: Int, whole: Int) -> Int {
+pub fn rounded_up(part: Int, whole: Int) -> Int {
   require whole > 0
   claim (result - 1) * whole < 1000 * part <= result * whole
   claim result == per_mille(part, whole)
