@@ -33,6 +33,24 @@ test "a reload gives the same placement and figures" {
   expect text_of(tab, ".region, aside") == figures
 }
 
+test "the address follows a tick, even if the oval hasn't moved" {
+  tab = open_tab("/")
+  wait(210ms)
+  tab.click("Hot spring")
+  wait(210ms)
+  expect tab.address().ends_with("&skip=spring")
+}
+
+test "the slider spans each region's corridor" {
+  tab = open_tab("/")
+  for (first, last) in [(38, 98), (85, 145)] {
+    expect text_of(tab, ".heading small") == "The orbit allows {first}° to {last}°"
+    expect tab.attribute("Heading", "min") == "{first}"
+      and tab.attribute("Heading", "max") == "{last}"
+    tab.click("Next region")
+  }
+}
+
 test "a link that's copied straight after a move has that move" {
   tab = open_tab("/")
   tab.press_in(css("#oval"), "down")

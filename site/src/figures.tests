@@ -1,6 +1,7 @@
 import test_tabs { css, open_tab }
 import ./model { figure, hits, km_at, percent_on }
 import ./rules/driving { meters_from }
+import ./rules/grid { Spot }
 import ./rules/terrain { Ground }
 import ./steps { cells_drawn, click_cell, drag_cells, text_of }
 import ./world/region { invent_region }
@@ -135,6 +136,24 @@ test "a route runs from the aim point to its target" {
   }
 }
 
+test "a route is drawn a cell at a time, over ground that the rover can cross" {
+  tab = open_tab("/")
+  region = invent_region(1)
+  for target in region.targets[..4] {
+    points = tab.attribute(css(".routes .target-{target.science.name}"), "points") else ""
+    cells = points.split(' ').list().map(point => {
+      (x, y) = point.replace(".5", "").cut(',')
+      Spot { x: figure(x).to_int_clamped(), y: figure(y else "").to_int_clamped() }
+    })
+
+    expect cells.size > 20
+    expect cells.all(cell => region.terrain.ground_at(cell) is not (:steep | :unsurveyed))
+    for at in 1..cells.size {
+      expect max((cells[at].x - cells[at - 1].x).abs(), (cells[at].y - cells[at - 1].y).abs()) == 1
+    }
+  }
+}
+
 test "only ticked targets count toward the typical drive" {
   tab = open_tab("/")
   for label in ["Lakebed clays", "Hot spring", "Lava outcrop"] { tab.click(label) }
@@ -157,6 +176,26 @@ test "an oval across the mesa's cliff says how many landings are on the wrong si
   expect 0.0 < percent < 1.0
   expect text_of(tab, ".drives .target-mesa .note") == "Only <1% of safe landings have a route"
   expect text_of(tab, ".drives .target-lava .note") == "1% are cut off"
+}
+
+test "an oval that's partly on the mesa says what share of its landings are on top" {
+  region = invent_region(1)
+  mesa = region.targets[4]
+  (x, y) = (mesa.spot.x, mesa.spot.y - 12)
+  tab = open_tab("/?x={x}&y={y}&heading=90")
+  safe = hits(region.terrain, x, y).filter(it => it.ground == :safe)
+  on_top = safe.filter(it => meters_from(mesa.distances, it.spot) is not none)
+  percent =
+    (100.0 * on_top.sum(it => it.density) / safe.sum(it => it.density)).floor().to_int_clamped()
+  expect 5 < percent < 45
+  expect text_of(tab, ".drives .target-mesa .note")
+    == "Only {percent}% of safe landings have a route"
+}
+
+test "a sliver of unsurveyed ground isn't shown as having no chance" {
+  // Only the oval's southernmost cell is off the map.
+  tab = open_tab("/?x=60&y=148&heading=90")
+  expect text_of(tab, ".shares .ground-unsurveyed :is(.cells, .chance)") == "1 cell|<0.1%"
 }
 
 test "the meter's parts are as wide as their chances" {

@@ -107,6 +107,28 @@ test "the driving layer shows a target's surroundings as near, and the mesa as c
   expect cells_drawn(tab, ".bands .no-route").has(lakebed)
 }
 
+test "the driving layer puts every cell in the band of its distance, or shows that it has no route" {
+  tab = open_tab("/")
+  tab.click("Driving")
+  tab.type("Drive to", "Lava outcrop")
+  distances = invent_region(1).targets[3].distances
+  stranded = cells_drawn(tab, ".bands .no-route")
+  expect stranded.all(cell => distances.at(cell) is none)
+
+  var drawn = stranded.size
+  limits = [0, 2500, 5000, 10_000, 15_000, Int.max_value()]
+  for band in 0..5 {
+    cells = cells_drawn(tab, ".bands .band-{band}")
+    expect not cells.is_empty()
+    expect cells.all(
+      cell => distances.at(cell) is some(meters) and limits[band] <= meters < limits[band + 1]
+    )
+    drawn += cells.size
+  }
+
+  expect drawn == 240 * 160
+}
+
 test "the picture shows the mesa as high and pale, and the basin as low and dark" {
   set_time_limit(120s)
   tab = open_tab("/")

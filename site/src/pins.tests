@@ -36,6 +36,18 @@ test "ticking targets changes the comparison" {
   expect tab.texts(css(".site-drive"))[1] == text_of(tab, ".drives .target-lakebed strong")
 }
 
+test "a site that reaches no target has no drive, and sorts after one that does" {
+  tab = open_tab("/?region=24&lander=precision&x=0&y=35&heading=62")
+  tab.click("Pin this site")
+  tab.visit("/?region=24")
+  tab.click("Pin this site")
+  tab.click("Typical drive")
+  expect text_of(tab, ".pin-number") == "2|1"
+  expect tab.texts(css(".site-drive"))[1] == "None" and tab.texts(css(".site-reach"))[1] == "0 of 5"
+  expect text_of(tab, ".verdict") == "Unbeaten|Beaten by site 2"
+  expect tab.count(css(".trade .dot")) == 1
+}
+
 test "a site can't be pinned twice, and its row brings back its lander and heading" {
   tab = open_tab("/?lander=ballistic&heading=50")
   tab.click("Pin this site")

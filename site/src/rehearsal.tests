@@ -17,3 +17,22 @@ test "test landings are counted as they're drawn, leave the risk alone, and go w
   tab.press_in(css("#oval"), "left")
   expect tab.count(css(".landings g")) == 0 and text_of(tab, ".outcome strong") == ""
 }
+
+test "no test landing on unsurveyed ground is drawn or counted as safe" {
+  // This oval has no safe cell, and most of it is unsurveyed.
+  tab = open_tab("/?region=24&lander=precision&x=0&y=35&heading=62")
+  tab.click("Fly 100 landings")
+  expect text_of(tab, ".outcome strong") == "0 of 100"
+  expect tab.count(css(".landings circle")) == 0 and tab.count(css(".landings path")) == 100
+}
+
+test "test landings aren't carried over to the same placement in another region" {
+  tab = open_tab("/?region=2&x=100&heading=90")
+  tab.click("Pin this site")
+  tab.visit("/?region=1&x=100&heading=90")
+  tab.click("Fly 100 landings")
+  expect tab.count(css(".landings g")) == 100
+  tab.click("Next region")
+  tab.click("Go to site 1")
+  expect tab.count(css(".landings g")) == 0
+}
