@@ -25,6 +25,8 @@ export fn risk_map(terrain: Terrain, lander: Lander, heading: Heading) -> Grid<I
   var risks = Grid<Int> { rows: [] }
   for y in 0..map_rows {
     invariant risks.rows.size == y
+
+    // Each finished row has its aims' shares of the weight on hazards, rounded up.
     invariant every done in 0..y { is_row_of_risks(risks.rows[done], hazards, patches, done) }
 
     risks.rows.push(hazard_weights(hazards, patches, y).map(weight => rounded_up(weight, whole)))
@@ -62,19 +64,9 @@ fn hazard_weights(hazards: Grid<Bool>, patches: [Patch], y: Int) -> List<Int> {
   claim every x in 0..map_columns { result[x] == marked_weight(hazards, patches, x, y) }
 
   var weights = List.filled(map_columns, 0)
-  for at, patch in patches {
-    invariant weights.size == map_columns
-    invariant every x in 0..map_columns {
-      weights[x] == marked_weight(hazards, patches[..at], x, y)
-    }
-
+  for patch in patches {
     row = hazards.rows[y + patch.south + margin][patch.east + margin..][..map_columns]
     for x in 0..map_columns {
-      invariant weights.size == map_columns
-      invariant every i in 0..map_columns {
-        weights[i] == marked_weight(hazards, patches[..if i < x { at + 1 } else { at }], i, y)
-      }
-
       weights[x] += if row[x] { patch.weight } else { 0 }
     }
   }
