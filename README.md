@@ -28,6 +28,7 @@ The brief left these open.
 - A cell's class is the first that fits: unsurveyed, steep (over 20°), crater, boulder field (over
   12% rock), slope (over 10°), safe. Everything off the map is unsurveyed.
 - The **risk** is the chance of any class but safe, rounded up to a tenth of a percent.
+- The *Risk map* colors each cell by the risk of aiming there, with the current lander and heading.
 - The rover steps to any of the eight cells around it, but never touches steep or unsurveyed ground,
   even at a corner. Moving in eight directions makes a drive up to 8% longer than a straight line.
 - A target's **typical drive** is the weighted median over the safe landings, where a landing with
@@ -35,33 +36,44 @@ The brief left these open.
   *mostly unreachable* if under half do. A site's drive is the mean for its ticked targets in reach.
 - One site **beats** another if it's no riskier, its drive is no longer, it reaches every ticked
   target that the other does, and it's better in one of those ways.
+- A saved pin whose heading is outside the corridor is shown and scored at the corridor's nearer side.
 
 ## The rules, and what's proved
 
-The claims are in site/src/rules/. They hold for any terrain, and for every call that returns.
+The claims are in site/src/rules/ and site/src/world/region.stet. They hold for any terrain, and for
+every call that returns. That the page never panics is only tested.
 
 | Rule | Proved | Only tested |
 |-|-|-|
-| Unsurveyed ground is never counted as safe. | A cell is safe just when it has a reading that's within every limit. The risk is at least the unsurveyed share of the weight, and is zero only if every cell under the oval is safe. | That the survey leaves its gaps without readings, and measures slopes rightly. |
-| A target that's cut off is reported as unreachable. | If ground that the rover can't cross fences a target in, no cell outside has a distance to it. A cell that has a route always has a distance, and no route is shorter. A target is unreachable just when no safe cell under the oval has a distance. | That the panel and the map say so. |
-| Every cell under the oval is counted in exactly one class. | Each cell under the oval is listed once, with its own class, and no other cell is. The classes' counts add up to the cells. Their chances add up to 100%, and the hazards' to the risk. | That the oval points along its heading, and that the weights follow the bell curve. |
-| The same placement always gives the same risk. | The risk is a function of the terrain and the placement alone. | That a region's number always gives the same terrain, and that the page shows the same figures after other moves, a reload, a link or a pin. |
-| The oval only turns within the allowed directions. | A plan's heading is always in its corridor, and an allowed heading is kept as it was asked for. | That the page gives each plan its region's corridor, and the handles' geometry. |
+| Unsurveyed ground is never counted as safe. | A cell is safe just when it has a reading that's within every limit, and rounding moves no measurement across a limit. The risk is at least the unsurveyed share of the weight, and is zero only if every cell under the oval is safe. | That the survey leaves its gaps without readings, and measures the right ground in the right way. That the map and the test landings never show it as safe. |
+| A target that's cut off is reported as unreachable. | A region's distances are worked out to its own targets, over its own terrain. If ground that the rover can't cross fences a target in, no cell outside has a distance to it. A cell that has a route always has a distance, and no route is shorter. A target is unreachable just when no safe cell under the oval has a distance. | That the panel and the map say so, and that the panel gives the right reason. |
+| Every cell under the oval is counted in exactly one class. | Each cell under the oval is listed once, with its own class and the weight for its place in the oval, and no other cell is. The classes' counts add up to the cells. Their chances add up to 100%, and the hazards' to the risk. | The two tables that the claims share with the code: that the oval points along its heading, and that the weights follow the bell curve. Every lander is tried on every heading. |
+| The same placement always gives the same risk. | The risk is a function of the terrain and the placement alone. The Risk map works out, for every cell, the same risk as the panel does for aiming there. | That the page shows the same figures after other moves, a reload, a link or a pin. That it asks for the Risk map of the current region, lander and heading, and colors it rightly. That a later version gives today's figures (see below). |
+| The oval only turns within the allowed directions. | A plan's heading is always in its corridor. An allowed heading is kept as it was asked for, and any other goes to the corridor's nearer side. | That the plan has its region's corridor, which is checked after every event in the page tests. That a saved pin goes through the corridor too, and the handles' geometry. |
 
 These are proved too:
 
 - A route that's found is one that the rover may drive, and is as long as its first cell's distance.
-- A target's typical drive is the median that's described above. The range beside it and the percent
-  that are cut off are only tested.
-- No site is beaten by one that's riskier, has a longer drive or misses one of its targets. Of two
-  with the same drives, the safer wins. The other ways to win are only tested.
-- No two pins in a region share a number or a placement, and pinning or removing one loses no other.
-
-Each step of *Find safer ground* is checked to lower the risk. It doesn't look for the safest site
-on the map.
+  It starts on a safe cell under the oval. That it's the nearest one to the aim is only tested.
+- A target's typical drive is the median that's described above. The range beside it runs from a
+  tenth of the safe landings to nine tenths. The percent with a route is rounded down, so it's 100
+  only if no safe landing is stranded.
+- One site beats another just when the rule above says so, and wins never go round in a circle. A
+  site is unbeaten just when no other beats it, and otherwise the safest that does is named. That a
+  site is scored on the ticked targets is only tested.
+- No two saved pins in a region share a number or a placement. Pinning or removing one changes no
+  other, and a pin is refused only if it's new and the region is full.
+- *Find safer ground* keeps the lander and the corridor. Each step is checked, as it's taken, to
+  lower the risk. That it only stops where no small move is safer is only tested, and it doesn't look
+  for the safest site on the map.
 
 Nothing is proved about what's drawn. Page tests read back the figures, lists and drawings, and
 compare the risk and the medians with a plain model in floats (site/src/model.tests).
+
+**Pins and links rely on a region's number always giving the same terrain.** Tests hold ten of the
+9,999 regions, and every oval's weights, to recorded digests, and some links and pins to recorded
+figures (site/src/published.tests). If one of those fails, people's saved sites have changed, so
+don't just record it again. A change that touches none of those ten regions would get past them.
 
 ## The code
 
