@@ -1,10 +1,19 @@
-import test_tabs { css, open_blank_tab, open_tab }
+import test_tabs { BrowserTab, css, open_blank_tab, open_tab }
 import ./model { figure }
 import ./steps { click_cell, drag_cells, is_aimed_at, point_at_cell, text_of }
 
 with test_tabs
 
 // The first region's oval starts at (146, 64) on a heading of 68°, and may turn from 38° to 98°.
+
+const board = css("#board")
+
+fn open_touch_tab() -> BrowserTab {
+  tab = open_blank_tab()
+  tab.add_touch_screen()
+  tab.visit("/")
+  tab
+}
 
 test "the oval is dragged by wherever it's held, and stays where it's dropped" {
   set_time_limit(120s)
@@ -65,10 +74,7 @@ test "a drag that's canceled in another region keeps to that region's corridor" 
 
 test "a second finger doesn't take the oval, and a canceled touch puts it back" {
   set_time_limit(120s)
-  tab = open_blank_tab()
-  tab.add_touch_screen()
-  tab.visit("/")
-  board = css("#board")
+  tab = open_touch_tab()
   tab.finger_down(board, 146.0, 64.0)
   tab.finger_move(board, 126.0, 74.0)
   tab.finger_down(board, 120.0, 76.0, finger: 2)
@@ -76,6 +82,42 @@ test "a second finger doesn't take the oval, and a canceled touch puts it back" 
   tab.finger_up(finger: 2)
   expect is_aimed_at(tab, 126, 74)
   tab.cancel_touch()
+  expect is_aimed_at(tab, 146, 64)
+}
+
+test "a pan that comes back to where it began isn't a click" {
+  set_time_limit(120s)
+  tab = open_tab("/")
+  point_at_cell(tab, 30, 130)
+  tab.pointer_down()
+  point_at_cell(tab, 90, 130)
+  point_at_cell(tab, 30, 130)
+  tab.pointer_up()
+  expect is_aimed_at(tab, 146, 64)
+}
+
+test "a finger that rested on the ground doesn't take the oval from the one that dragged it" {
+  set_time_limit(120s)
+  tab = open_touch_tab()
+  tab.finger_down(board, 60.0, 120.0)
+  tab.finger_down(board, 146.0, 64.0, finger: 2)
+  tab.finger_move(board, 190.0, 40.0, finger: 2)
+  tab.finger_up()
+  tab.finger_up(finger: 2)
+  expect is_aimed_at(tab, 190, 40)
+}
+
+test "a finger that's put back to pinch again doesn't aim" {
+  set_time_limit(120s)
+  tab = open_touch_tab()
+  tab.finger_down(board, 60.0, 120.0)
+  tab.finger_down(board, 80.0, 120.0, finger: 2)
+  tab.finger_move(board, 100.0, 120.0, finger: 2)
+  tab.finger_up(finger: 2)
+  tab.finger_down(board, 80.0, 120.0, finger: 2)
+  tab.finger_move(board, 40.0, 120.0)
+  tab.finger_up(finger: 2)
+  tab.finger_up()
   expect is_aimed_at(tab, 146, 64)
 }
 
