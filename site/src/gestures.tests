@@ -1,19 +1,12 @@
-import test_tabs { BrowserTab, css, open_blank_tab, open_tab }
+import test_tabs { css, open_tab }
 import ./model { figure }
-import ./steps { click_cell, drag_cells, is_aimed_at, point_at_cell, text_of }
+import ./steps { click_cell, drag_cells, is_aimed_at, open_touch_tab, point_at_cell, text_of }
 
 with test_tabs
 
 // The first region's oval starts at (146, 64) on a heading of 68°, and may turn from 38° to 98°.
 
 const board = css("#board")
-
-fn open_touch_tab() -> BrowserTab {
-  tab = open_blank_tab()
-  tab.add_touch_screen()
-  tab.visit("/")
-  tab
-}
 
 test "the oval is dragged by wherever it's held, and stays where it's dropped" {
   set_time_limit(120s)

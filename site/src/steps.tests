@@ -1,6 +1,13 @@
 // What the page tests do to the map, and read back from it.
-import test_tabs { BrowserTab, css }
+import test_tabs { BrowserTab, css, open_blank_tab }
 import ./rules/grid { Spot }
+
+pub fn open_touch_tab() -> BrowserTab {
+  tab = open_blank_tab()
+  tab.add_touch_screen()
+  tab.visit("/")
+  tab
+}
 
 // Moves the pointer to the middle of a cell.
 pub fn point_at_cell(tab: BrowserTab, x: Int, y: Int) {
