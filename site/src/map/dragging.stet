@@ -1,4 +1,5 @@
 // What the pointer and the arrow keys do to the oval.
+import browser
 import ../planner
 import ../rules/grid { Spot }
 import ../rules/placement { Placement, map_columns, map_rows }
@@ -34,6 +35,7 @@ pub fn press_part(part: Part) { @pressed_part = part }
 pub fn press_map(event: PointerEvent) {
   part = @pressed_part
   @pressed_part = none
+  @tap = none
   if event.button != 0 { return }
   if @drag is some(held) and held.pointer != event.id {
     event.stop_propagation()
@@ -46,9 +48,7 @@ pub fn press_map(event: PointerEvent) {
       start: point_of(event),
       before: planner.placement,
     }
-  } else if @tap is some(first) and first.pointer != event.id {
-    @tap = none
-  } else {
+  } else if is_alone(event) {
     @tap = Tap {
       pointer: event.id,
       spot: spot_of(event),
@@ -56,6 +56,18 @@ pub fn press_map(event: PointerEvent) {
       client_y: event.client_y,
     }
   }
+}
+
+// The browser calls a finger primary if no other was down when it touched.
+fn is_alone(event: PointerEvent) -> Bool {
+  browser.event_of(event.handle)?.as<browser.PointerEvent>()?.is_primary == true
+}
+
+// A press that has strayed is a pan, even if it comes back.
+pub fn watch_tap(event: PointerEvent) {
+  pressed = @tap else return
+  slip = (event.client_x - pressed.client_x).hypot(event.client_y - pressed.client_y)
+  if pressed.pointer == event.id and slip > tap_slack { @tap = none }
 }
 
 pub fn move(event: PointerEvent) {
@@ -79,9 +91,8 @@ fn whole(number: F64) -> Int { number.round().to_int_clamped() }
 
 pub fn release(event: PointerEvent) {
   if @drag?.pointer == event.id { @drag = none }
-  pressed = @tap.take() else return
-  slip = (event.client_x - pressed.client_x).hypot(event.client_y - pressed.client_y)
-  if pressed.pointer == event.id and slip <= tap_slack {
+  watch_tap(event)
+  if @tap.take() is some(pressed) and pressed.pointer == event.id {
     planner.aim_at(pressed.spot)
     Window.focus("oval")
   }

@@ -15,9 +15,10 @@ pub view MapFrame() {
   var zoom = Zoom.new()
 
   // The frame takes the pointer over while it pans, so only an element round it hears every
-  // release.
+  // move and release.
   <div
     class="map-frame"
+    on.pointermove={dragging.watch_tap(event)}
     on.pointerup={dragging.release(event)}
     on.pointercancel={dragging.cancel()}
   >
