@@ -1,4 +1,5 @@
 import json
+import random
 import test_tabs { BrowserTab, css, open_blank_tab, open_tab, wait }
 import ./model { figure }
 import ./rules/grid { Spot }
@@ -168,6 +169,33 @@ test "an Undo that finds the region full is still there once room has been made"
   tab.click("Undo")
   tab.click("Go to site 7")
   expect is_aimed_at(tab, 102, 20) and tab.count(css(".site-name")) == 20
+}
+
+type PinStep = pin | remove | undo
+
+test "every pin is either listed or still on offer, however pins are made, removed and put back" {
+  set_time_limit(120s)
+  var rng = random.new(each(1..=4))
+  tab = open_with_pins(19)
+  var made = 19
+  for _ in 0..25 {
+    sites = tab.texts(css(".pin-number"))
+    match PinStep.all[rng.below(3)] {
+      :pin => {
+        tab.press_in(css("#oval"), "left")
+        tab.press("p")
+        if sites.size < 20 { made += 1 }
+      }
+      :remove => tab.click("Remove site {sites[rng.below(sites.size)]}")
+      :undo => if tab.count("Undo") > 0 {
+        // F8 goes to the newest toast's button.
+        tab.press("f8")
+        tab.press("enter")
+      }
+    }
+
+    expect tab.count(css(".site-name")) + tab.count("Undo") == made
+  }
 }
 
 test "the chart puts a site where its axes say that its figures are" {
