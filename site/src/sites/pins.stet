@@ -28,18 +28,17 @@ pub fn beaten_by(site: Site) -> PinNumber? {
 }
 
 pub fn pin_current() {
-  if @current is none and add(planner.region.number, planner.placement, 1) is some(number) {
+  if @current is not none { return }
+
+  if add(planner.region.number, planner.placement, 1) is some(number) {
     toasts.show("Site {number} is in the comparison below.", duration: 3s)
+  } else {
+    toasts.show("A region holds {max_pins} pins. Remove one to make room.", kind: :warning)
   }
 }
 
 fn add(region: Int, placement: Placement, wanted: PinNumber) -> PinNumber? {
-  number = @board.change(it => it.add(region, placement, wanted: wanted))
-  if number is none {
-    toasts.show("A region holds {max_pins} pins. Remove one to make room.", kind: :warning)
-  }
-
-  number
+  @board.change(it => it.add(region, placement, wanted: wanted))
 }
 
 pub action remove(number: PinNumber) {
@@ -47,7 +46,11 @@ pub action remove(number: PinNumber) {
 
   pin = copy (@pins_here.first_where(it => it.number == number) else return)
   @board.change(it => it.remove(pin))
-  if await toasts.show_with_button("Removed site {number}.", "Undo") {
-    _ = add(pin.region, pin.placement, pin.number)
+  if not await toasts.show_with_button("Removed site {number}.", "Undo") { return }
+
+  // The region may have filled up meanwhile. This is the pin's only copy, so the offer stays.
+  while add(pin.region, pin.placement, pin.number) is none {
+    no_room = "Region {pin.region} is full. Remove another pin to get the old site {number} back."
+    if not await toasts.show_with_button(no_room, "Undo", kind: :warning, duration: 0s) { return }
   }
 }
