@@ -132,6 +132,34 @@ test "a saved pin that's off the map, or has no real heading, is never scored" {
   expect tab.count(css(".site-name")) == sites and tab.is_enabled("Pin this site")
 }
 
+test "a saved pin that can't be read doesn't take the others with it" {
+  saved = """
+    \{"pins":[
+    \{"region":1,"number":4,"placement":\{"lander":"guided","aim":\{"x":50,"y":64},"heading":68}},
+    \{"region":2,"number":1,"placement":\{"lander":"glider","aim":\{"x":50,"y":64},"heading":90}}
+    ]}
+    """
+  tab = open_blank_tab()
+  tab.store(:local, "landing-ellipse-pins", saved)
+  tab.visit("/")
+  expect text_of(tab, ".pin-number") == "4"
+
+  tab.click("Pin this site")
+  tab.reload()
+  expect text_of(tab, ".pin-number") == "1|4"
+  expect tab.stored_keys(:local).any(key => tab.stored(:local, key) == saved)
+}
+
+test "the page says so if none of the saved pins can be read" {
+  tab = open_tab("/")
+  expect tab.has_text(css(".comparison .empty"), "Nothing is pinned")
+  tab.store(:local, "landing-ellipse-pins", `{"pins":[{"region":1,`)
+  expect tab.has_text(css(".comparison .empty"), "couldn't be read")
+  tab.click("Pin this site")
+  expect text_of(tab, ".pin-number") == "1"
+  expect tab.stored(:local, "landing-ellipse-pins.unread") == `{"pins":[{"region":1,`
+}
+
 test "the twenty-first pin is refused, with a reason" {
   set_time_limit(120s)
   tab = open_tab("/?lander=precision")
