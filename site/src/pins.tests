@@ -150,6 +150,40 @@ test "a saved pin that can't be read doesn't take the others with it" {
   expect tab.stored_keys(:local).any(key => tab.stored(:local, key) == saved)
 }
 
+// Each of these turns the text of the pin at x = 50, numbered 9, into one that the board can't
+// hold.
+const damages: List<(Text, Text)> = [
+  (`"x":50`, `"x":-1`),
+  (`"x":50`, `"x":"west"`),
+  (`"x":50`, `"x":100`),
+  (`"number":9`, `"number":21`),
+  (`"number":9`, `"number":1`),
+  (`"number":9,`, ""),
+  (`"heading":68`, `"heading":68.5`),
+  (`"precision"`, "null"),
+]
+
+fn saved_pin(number: Int, x: Int) -> Text {
+  placement = `{"lander":"precision","aim":{"x":X,"y":20},"heading":68}`.replace("X", "{x}")
+  `{"region":1,"number":` + "{number}" + `,"placement":` + placement + "}"
+}
+
+test "the sound pins keep their numbers and places, whatever is wrong with another" {
+  set_time_limit(120s)
+  tab = open_tab("/")
+  for (good, bad) in damages {
+    for at in 1..=3 {
+      var pins: List<Text> = [saved_pin(1, 100), saved_pin(2, 101), saved_pin(5, 103)]
+      pins.insert(at, saved_pin(9, 50).replace(good, bad))
+      tab.store(:local, "landing-ellipse-pins", `{"pins":[` + pins.join(",") + "]}")
+      expect tab.texts(css(".site-name"))
+          .sorted()
+          .map(it => it.replace("Precision, heading 68° ", ""))
+        == ["1 10.0 km E, 2.0 km S", "2 10.1 km E, 2.0 km S", "5 10.3 km E, 2.0 km S"]
+    }
+  }
+}
+
 test "the page says so if none of the saved pins can be read" {
   tab = open_tab("/")
   expect tab.has_text(css(".comparison .empty"), "Nothing is pinned")
