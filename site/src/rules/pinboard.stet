@@ -14,9 +14,23 @@ pub type Pinboard { pub readonly pins: List<Pin> = [] }
     every earlier in 0..later { not clash(@pins[earlier], @pins[later]) }
   }
 
-pub Pinboard is Json
+Pin is Json
+pub Pinboard is Json { is_saved = true }
 
 pub fn Pinboard.new() -> Pinboard { Pinboard {} }
+
+// A board that can't be read whole is read a pin at a time, so that a damaged one costs no other.
+pub fn read_pinboard(text: Str) -> Pinboard? {
+  if json.try_decode<Pinboard>(text) is some(whole) { return whole }
+
+  saved = json.parse(text) catch _ { return none }
+  var board = Pinboard()
+  for item in try saved.at("pins").as_list() {
+    _ = board.try_adding(item.decode<Pin>() catch _ { continue })
+  }
+
+  board
+}
 
 // Within a region, no two pins have the same number or the same placement.
 fn clash(a: Pin, b: Pin) -> Bool {

@@ -11,7 +11,11 @@ pub view Comparison() {
         "A site is beaten by one that's as safe, as near and reaches the same targets, and is better in some way."
       </small>
     </h2>
-    if pins.sites.is_empty() {
+    if pins.are_unreadable {
+      <p class="empty">
+        "The pins that are saved in this browser couldn't be read. Pinning a site starts a new list."
+      </p>
+    } else if pins.sites.is_empty() {
       <p class="empty">
         "Nothing is pinned in this region yet. Pin a few placements to weigh their risk against their drive."
       </p>

@@ -2,13 +2,14 @@
 import storage
 import widgets/toasts
 import ../planner
-import ../rules/pinboard { Pin, PinNumber, Pinboard, max_pins }
+import ../rules/pinboard { Pin, PinNumber, Pinboard, max_pins, read_pinboard }
 import ../rules/placement { Placement, Plan }
 import ../rules/score { Score }
 
 pub data Site { key number: PinNumber, placement: Placement, score: Score }
 
-live board = storage.slot("landing-ellipse-pins", Pinboard())
+live board = storage.slot("landing-ellipse-pins", Pinboard(), from_text: read_pinboard)
+pub live are_unreadable = @board.is_unreadable
 live pins_here = @board.value.pins.filter(pin => pin.region == planner.region.number)
 
 pub live sites = @pins_here.map(site_for).sorted_by(site => site.number)
