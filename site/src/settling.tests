@@ -35,3 +35,12 @@ test "moving the oval, or leaving the region, stops the slide" {
   wait(150ms)
   expect text_of(tab, "aside section") == figures and not tab.is_visible("Undo")
 }
+
+test "the slide doesn't say that no small move is safer when one press of Q is" {
+  tab = open_tab("/?lander=precision&x=170&y=124&heading=62")
+  expect text_of(tab, ".risk output") == "2.1%"
+  tab.click("Find safer ground")
+  wait(1s)
+  expect tab.is_visible("The risk fell from 2.1% to 2.0%.")
+  expect text_of(tab, ".heading output") == "61°"
+}
