@@ -15,8 +15,21 @@ pub fn safer_step(terrain: Terrain, plan: Plan) -> Plan? {
     next.placement.lander == plan.placement.lander and next.corridor == plan.corridor
   }
 
+  // It stops only where no turn of a degree, and no move of a cell, is safer.
+  claim if result is none {
+    every other: Plan {
+      if is_next_to(plan, other) { risk_of(terrain, plan) <= risk_of(terrain, other) }
+    }
+  }
+
   now = risk_of(terrain, plan)
-  for stride in [1, 2, 4, 8] {
+  for tried, stride in [1, 2, 4, 8] {
+    invariant if tried > 0 {
+      every other: Plan {
+        if is_next_to(plan, other) { now <= risk_of(terrain, other) }
+      }
+    }
+
     best = moves_from(plan, stride).min_by(move => risk_of(terrain, move)) else continue
     if risk_of(terrain, best) < now { return best }
   }
@@ -24,9 +37,23 @@ pub fn safer_step(terrain: Terrain, plan: Plan) -> Plan? {
   none
 }
 
+spec fn is_next_to(plan: Plan, other: Plan) -> Bool {
+  (here, there) = (plan.placement, other.placement)
+  cells = max((there.aim.x - here.aim.x).abs(), (there.aim.y - here.aim.y).abs())
+  other.corridor == plan.corridor
+    and there.lander == here.lander
+    and cells + (there.heading - here.heading).abs() == 1
+}
+
 fn moves_from(plan: Plan, stride: Int) -> List<Plan> {
   claim every move in result {
     move.placement.lander == plan.placement.lander and move.corridor == plan.corridor
+  }
+
+  claim if stride == 1 {
+    every other: Plan {
+      if is_next_to(plan, other) { result.has(other) }
+    }
   }
 
   Placement { aim, heading, .. } = plan.placement
