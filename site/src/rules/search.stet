@@ -60,6 +60,8 @@ fn moves_from(plan: Plan, stride: Int) -> List<Plan> {
   var moves: List<Plan> = [
     plan.turned_to(heading - 2 * stride),
     plan.turned_to(heading + 2 * stride),
+    plan.turned_to(heading - stride),
+    plan.turned_to(heading + stride),
   ]
   for south in -1..=1 {
     for east in -1..=1 {
