@@ -16,9 +16,11 @@ pub view Backdrop(landscape: Landscape) {
 }
 
 // The fine picture takes a moment, so a rough one comes first. The pause spares someone who's
-// flipping through the regions from starting a fine one for each.
+// flipping through the regions from starting a fine one for each. If no worker can be fetched, the
+// page paints the rough one itself, and that stays.
 fn develop(canvas: HTMLCanvasElement, landscape: Landscape) {
-  show(canvas, await worker.run(() => relief.paint(landscape, 1)) else return, 1)
+  rough = await worker.run(() => relief.paint(landscape, 1)) else relief.paint(landscape, 1)
+  show(canvas, rough, 1)
   await sleep(250ms)
   show(
     canvas,

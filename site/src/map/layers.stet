@@ -56,6 +56,9 @@ task map_the_risk {
 
   await sleep(100ms)
   (asked, terrain) = (@question, planner.region.terrain)
-  found = await worker.run(() => risk_map(terrain, asked.lander, asked.heading)) else return
+
+  // A worker has to be fetched, so there may be none once the connection has dropped.
+  found = await worker.run(() => risk_map(terrain, asked.lander, asked.heading))
+    else risk_map(terrain, asked.lander, asked.heading)
   @answer = Answer { question: asked, risks: found }
 }
