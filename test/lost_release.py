@@ -19,10 +19,18 @@ def mouse(page, kind, x, y, is_down):
     )
 
 
-with Page() as page:
-    page.wait_for("#oval")
-    mouse(page, "mousePressed", 146, 64, is_down=True)
-    mouse(page, "mouseMoved", 140, 64, is_down=True)
-    page.wait_for(".dragging [transform='translate(140.5 64.5)']")
-    mouse(page, "mouseMoved", 30, 130, is_down=False)
-    page.wait_for(".map:not(.dragging) [transform='translate(140.5 64.5)']")
+# Each has where the oval is held, where that's dragged to, and where it leaves the oval.
+drags = [
+    ((146, 64), (140, 64), "translate(140.5 64.5)"),
+    ((181, 50), (186, 24), "rotate(-45)"),
+    ((111, 78), (100, 64), "rotate(0)"),
+]
+
+for start, end, transform in drags:
+    with Page() as page:
+        page.wait_for("#oval")
+        mouse(page, "mousePressed", *start, is_down=True)
+        mouse(page, "mouseMoved", *end, is_down=True)
+        page.wait_for(f".dragging [transform='{transform}']")
+        mouse(page, "mouseMoved", 30, 130, is_down=False)
+        page.wait_for(f".map:not(.dragging) [transform='{transform}']")
