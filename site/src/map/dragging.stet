@@ -58,10 +58,12 @@ pub fn press_map(event: PointerEvent) {
   }
 }
 
-// The browser calls a finger primary if no other was down when it touched.
-fn is_alone(event: PointerEvent) -> Bool {
-  browser.event_of(event.handle)?.as<browser.PointerEvent>()?.is_primary == true
+fn in_full(event: PointerEvent) -> browser.PointerEvent {
+  browser.event_of(event.handle)?.as<browser.PointerEvent>() else panic("it's still being handled")
 }
+
+// The browser calls a finger primary if no other was down when it touched.
+fn is_alone(event: PointerEvent) -> Bool { in_full(event).is_primary }
 
 // A press that has strayed is a pan, even if it comes back.
 pub fn watch_tap(event: PointerEvent) {
@@ -73,6 +75,12 @@ pub fn watch_tap(event: PointerEvent) {
 pub fn move(event: PointerEvent) {
   held = @drag else return
   if held.pointer != event.id { return }
+
+  // A release can go unheard, as when a context menu opens.
+  if in_full(event).buttons == 0 {
+    @drag = none
+    return
+  }
 
   point = point_of(event)
   match held.part {
