@@ -18,10 +18,18 @@ pub fn Corridor.middle(self) -> Heading { (@first + @last) / 2 }
 pub fn Corridor.heading_along(self, bearing: Int) -> Heading {
   claim @first <= result <= @last
   claim if @last - @first < 179 and @first <= bearing <= @last { result == bearing }
+  claim every allowed in @first..=@last {
+    degrees_off(result, bearing) <= degrees_off(allowed, bearing)
+  }
 
   middle = @middle()
   turn = (bearing - middle + 89).floor_mod(180) - 89
   (middle + turn).clamp(@first, @last)
+}
+
+// The angle between two lines, whichever way each of them points.
+spec fn degrees_off(heading: Int, bearing: Int) -> Int {
+  min((heading - bearing).floor_mod(180), (bearing - heading).floor_mod(180))
 }
 
 // All that the risk depends on, apart from the terrain.
@@ -48,6 +56,12 @@ pub fn Plan.aimed_at(self, spot: Spot) -> Plan {
   claim result.placement.lander == @placement.lander
   claim if 0 <= spot.x < map_columns and 0 <= spot.y < map_rows { result.placement.aim == spot }
 
+  // A spot that's off the map gives the nearest cell that's on it.
+  claim every other: Aim {
+    (result.placement.aim.x - spot.x).abs() <= (other.x - spot.x).abs()
+      and (result.placement.aim.y - spot.y).abs() <= (other.y - spot.y).abs()
+  }
+
   aim = Spot { x: spot.x.clamp(0, map_columns - 1), y: spot.y.clamp(0, map_rows - 1) }
   Plan(@corridor, Placement { ..@placement, aim })
 }
@@ -56,6 +70,8 @@ pub fn Plan.turned_to(self, degrees: Int) -> Plan {
   claim result.corridor == @corridor and result.placement.aim == @placement.aim
   claim result.placement.lander == @placement.lander
   claim if @corridor.first <= degrees <= @corridor.last { result.placement.heading == degrees }
+  claim if degrees < @corridor.first { result.placement.heading == @corridor.first }
+  claim if degrees > @corridor.last { result.placement.heading == @corridor.last }
 
   Plan(@corridor, Placement { ..@placement, heading: degrees.clamp(0, 180) })
 }

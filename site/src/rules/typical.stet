@@ -12,6 +12,9 @@ pub type Drive = unreachable | mostly_unreachable(percent_with_route: Int) | typ
 pub data Spread { short: Int, median: Int, long: Int?, percent_with_route: Int }
 
 pub fn Drive.median(self) -> Int? {
+  claim (result is none) == (self is :unreachable | :mostly_unreachable(_))
+  claim if self is :typical(spread) { result == spread.median }
+
   if self is :typical(spread) { spread.median } else { none }
 }
 
