@@ -46,6 +46,10 @@ export fn invent_region(number: RegionNumber) -> Region {
     is_complete(result.terrain, target.spot, target.distances)
   }
 
+  // No target is left out, or is unreachable just because of the cell that it was put on.
+  claim result.targets.map(target => target.science) == Science.all
+  claim every target in result.targets { is_drivable(result.terrain, target.spot) }
+
   var rng = random.new(number)
   var landscape = Landscape.invent(edit rng)
   sites = Science.all.map(science => (science, place_of(science, landscape)))
@@ -151,5 +155,6 @@ fn drivable_near(terrain: Terrain, point: Point) -> Spot {
   }
 
   nearby.retain(spot => is_drivable(terrain, spot))
-  nearby.min_by(spot => (spot.x - wanted.x).pow(2) + (spot.y - wanted.y).pow(2)) else wanted
+  nearby.min_by(spot => (spot.x - wanted.x).pow(2) + (spot.y - wanted.y).pow(2))
+    else panic("every target has drivable ground near it")
 }
