@@ -10,10 +10,11 @@ import ./rules/typical { Drive, drive }
 import ./world/region { Region, RegionNumber, Science, invent_region }
 
 pub var region = invent_region(link.linked_region())
-pub var plan = link.linked_plan(first_plan(@region))
+var chosen = link.linked_plan(first_plan(@region)).placement
 var left_out = link.linked_left_out()
 
 // A plan keeps to its own corridor, so that has to be the region's.
+pub live plan = Plan(@region.corridor, @chosen)
 tested claim @plan.corridor == @region.corridor
 
 pub live placement = @plan.placement
@@ -67,13 +68,13 @@ pub fn write_address() { link.write_address(@region.number, @placement, @left_ou
 pub fn open_region(number: RegionNumber) {
   lander = @placement.lander
   @region = invent_region(number)
-  @plan = first_plan(@region).flown_by(lander)
+  @chosen = first_plan(@region).flown_by(lander).placement
 }
 
-pub fn place(wanted: Placement) { @plan = Plan(@region.corridor, wanted) }
+pub fn place(wanted: Placement) { @chosen = wanted }
 
-pub fn aim_at(spot: Spot) { @plan = @plan.aimed_at(spot) }
+pub fn aim_at(spot: Spot) { @chosen = @plan.aimed_at(spot).placement }
 
-pub fn turn_to(degrees: Int) { @plan = @plan.turned_to(degrees) }
+pub fn turn_to(degrees: Int) { @chosen = @plan.turned_to(degrees).placement }
 
-pub fn choose_lander(lander: Lander) { @plan = @plan.flown_by(lander) }
+pub fn choose_lander(lander: Lander) { @chosen = @plan.flown_by(lander).placement }
