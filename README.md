@@ -9,6 +9,24 @@ and it has only been tried in Chromium.
     stet test
     stet prove
 
+## Questions for the owner
+
+1. **Should stranded landings count against a site?** Sites are compared by risk and typical drive,
+   so one can win while up to half of its safe landings have no route to any target in reach. In
+   region 1, `?x=39&y=30` has 47% cut off, and beats `?x=3&y=15`, which has none and the same risk.
+   The panel shows the 47%, but the table and the chart don't. It could be a column, and a fourth
+   way to be worse.
+2. **Should the chart mix sites that reach different targets?** A site on the mesa, such as
+   `?lander=precision&x=26&y=36`, plots at 0.5 km because it reaches one target of five. Only the
+   table says so. Its dot could be marked, or left out.
+3. **May a target other than the mesa's be cut off from the plain?** In about 6% of regions one is,
+   such as the lakebed in 23 and the spring in 1191. The drives allow for it. Changing that terrain
+   would change people's saved figures, so it would need new region numbers.
+4. **Should a placement that isn't pinned be kept?** Going to another region, or clicking the ground,
+   replaces it with no Undo. Each region could remember its last one.
+5. **Should two pins that were edited by hand be merged** if the corridor turns them into the same
+   placement? Both are listed, with the right figures, and the page itself never saves such a pair.
+
 ## Using it
 
 - **Aim** by dragging the oval or clicking the ground. **Turn** it by its arrows or the slider.
@@ -37,6 +55,8 @@ The brief left these open.
 - One site **beats** another if it's no riskier, its drive is no longer, it reaches every ticked
   target that the other does, and it's better in one of those ways.
 - A saved pin whose heading is outside the corridor is shown and scored at the corridor's nearer side.
+- A saved pin that can't be read is left out, and the others are kept. The page says so only if the
+  whole list is unreadable. Either way, the next save keeps the old text under another key.
 
 ## The rules, and what's proved
 
@@ -46,10 +66,10 @@ every call that returns. That the page never panics is only tested.
 | Rule | Proved | Only tested |
 |-|-|-|
 | Unsurveyed ground is never counted as safe. | A cell is safe just when it has a reading that's within every limit, and rounding moves no measurement across a limit. The risk is at least the unsurveyed share of the weight, and is zero only if every cell under the oval is safe. | That the survey leaves its gaps without readings, and measures the right ground in the right way. That the map and the test landings never show it as safe. |
-| A target that's cut off is reported as unreachable. | A region's distances are worked out to its own targets, over its own terrain. If ground that the rover can't cross fences a target in, no cell outside has a distance to it. A cell that has a route always has a distance, and no route is shorter. A target is unreachable just when no safe cell under the oval has a distance. | That the panel and the map say so, and that the panel gives the right reason. |
+| A target that's cut off is reported as unreachable. | A region has all five targets, each on ground that the rover can cross, and its distances are worked out to those, over its own terrain. If ground that the rover can't cross fences a target in, no cell outside has a distance to it. A cell that has a route always has a distance, and no route is shorter. A target is unreachable just when no safe cell under the oval has a distance. | That the panel and the map say so, and that the panel gives the right reason. |
 | Every cell under the oval is counted in exactly one class. | Each cell under the oval is listed once, with its own class and the weight for its place in the oval, and no other cell is. The classes' counts add up to the cells. Their chances add up to 100%, and the hazards' to the risk. | The two tables that the claims share with the code: that the oval points along its heading, and that the weights follow the bell curve. Every lander is tried on every heading. |
 | The same placement always gives the same risk. | The risk is a function of the terrain and the placement alone. The Risk map works out, for every cell, the same risk as the panel does for aiming there. | That the page shows the same figures after other moves, a reload, a link or a pin. That it asks for the Risk map of the current region, lander and heading, and colors it rightly. That a later version gives today's figures (see below). |
-| The oval only turns within the allowed directions. | A plan's heading is always in its corridor. An allowed heading is kept as it was asked for, and any other goes to the corridor's nearer side. | That the plan has its region's corridor, which is checked after every event in the page tests. That a saved pin goes through the corridor too, and the handles' geometry. |
+| The oval only turns within the allowed directions. | A plan's heading is always in its corridor. An allowed heading is kept as it was asked for, and any other goes to the corridor's nearer side. A handle gives the allowed heading that lies closest to its bearing. | That the page makes its plan, and each saved pin's, from the region's corridor. That a handle's bearing is the pointer's. |
 
 These are proved too:
 
@@ -62,18 +82,23 @@ These are proved too:
   site is unbeaten just when no other beats it, and otherwise the safest that does is named. That a
   site is scored on the ticked targets is only tested.
 - No two saved pins in a region share a number or a placement. Pinning or removing one changes no
-  other, and a pin is refused only if it's new and the region is full.
+  other, and a pin is refused only if it's new and the region is full. That Undo loses no pin, and
+  that a damaged pin costs no other, are only tested.
 - *Find safer ground* keeps the lander and the corridor. Each step is checked, as it's taken, to
-  lower the risk. That it only stops where no small move is safer is only tested, and it doesn't look
-  for the safest site on the map.
+  lower the risk. It finds no step only where no turn of a degree and no move of a cell is safer. It
+  doesn't look for the safest site on the map.
 
 Nothing is proved about what's drawn. Page tests read back the figures, lists and drawings, and
-compare the risk and the medians with a plain model in floats (site/src/model.tests).
+compare the risk and the medians with a plain model in floats (site/src/model.tests). They try
+every short two-finger gesture that starts on the ground, to see that a pan or a pinch never aims.
+The scripts in test/ need Python. They open the built site in Chromium, to see that it works once
+the connection has dropped, and that a drag ends even if its release is lost.
 
 **Pins and links rely on a region's number always giving the same terrain.** Tests hold ten of the
 9,999 regions, and every oval's weights, to recorded digests, and some links and pins to recorded
 figures (site/src/published.tests). If one of those fails, people's saved sites have changed, so
-don't just record it again. A change that touches none of those ten regions would get past them.
+don't just record it again. A change that touches none of those ten regions would get past them, so
+after any change to world/, also run slow/every_region.stet, which holds all 9,999 to a digest.
 
 ## The code
 
