@@ -9,24 +9,6 @@ and it has only been tried in Chromium.
     stet test
     stet prove
 
-## Questions for the owner
-
-1. **Should stranded landings count against a site?** Sites are compared by risk and typical drive,
-   so one can win while up to half of its safe landings have no route to any target in reach. In
-   region 1, `?x=39&y=30` has 47% cut off, and beats `?x=3&y=15`, which has none and the same risk.
-   The panel shows the 47%, but the table and the chart don't. It could be a column, and a fourth
-   way to be worse.
-2. **Should the chart mix sites that reach different targets?** A site on the mesa, such as
-   `?lander=precision&x=26&y=36`, plots at 0.5 km because it reaches one target of five. Only the
-   table says so. Its dot could be marked, or left out.
-3. **May a target other than the mesa's be cut off from the plain?** In about 6% of regions one is,
-   such as the lakebed in 23 and the spring in 1191. The drives allow for it. Changing that terrain
-   would change people's saved figures, so it would need new region numbers.
-4. **Should a placement that isn't pinned be kept?** Going to another region, or clicking the ground,
-   replaces it with no Undo. Each region could remember its last one.
-5. **Should two pins that were edited by hand be merged** if the corridor turns them into the same
-   placement? Both are listed, with the right figures, and the page itself never saves such a pair.
-
 ## Using it
 
 - **Aim** by dragging the oval or clicking the ground. **Turn** it by its arrows or the slider.
@@ -52,11 +34,29 @@ The brief left these open.
 - A target's **typical drive** is the weighted median over the safe landings, where a landing with
   no route counts as the longest. The target is *unreachable* if no safe landing has a route, and
   *mostly unreachable* if under half do. A site's drive is the mean for its ticked targets in reach.
-- One site **beats** another if it's no riskier, its drive is no longer, it reaches every ticked
-  target that the other does, and it's better in one of those ways.
+- A target's row shows its range whenever nine tenths of the safe landings have a route. It also
+  gives the share of the safe landings that are cut off, if any, rounded up, or as "<1%" if it's less.
+- A site's **stranded** figure is the chance, out of all landings, of coming down on safe ground with
+  no route to at least one of its ticked targets in reach. It's rounded up to a tenth of a percent.
+  With no ticked target in reach it's "None", which sorts as the largest.
+- One site **beats** another if it's no riskier, its risk plus its stranded figure is no higher, its
+  drive is no longer, it reaches every ticked target that the other does, and it's better in one of
+  those four ways. The two figures are added as they're shown. "None" is worse than any sum, and ties
+  with itself.
+- On the chart, a dot or the ring is dashed if it reaches fewer ticked targets than another there.
 - A saved pin whose heading is outside the corridor is shown and scored at the corridor's nearer side.
 - A saved pin that can't be read is left out, and the others are kept. The page says so only if the
   whole list is unreadable. Either way, the next save keeps the old text under another key.
+
+## Limits
+
+- In about 6% of regions, a target other than the mesa's is cut off from the plain, such as the
+  lakebed in 23 and the spring in 1191. The drives allow for it, and the terrain stays as it is.
+- A placement that isn't pinned isn't kept. Going to another region, or clicking the ground, replaces
+  it with no Undo.
+- Two pins that were edited by hand aren't merged if the corridor turns them into the same placement.
+  Both are listed, with the right figures.
+- A reload within 0.2 s of a change may lose that change.
 
 ## The rules, and what's proved
 
