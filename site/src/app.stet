@@ -9,6 +9,7 @@ import ./panel/actions { Actions }
 import ./panel/approach { Approach }
 import ./panel/drive_card { DriveCard }
 import ./panel/risk_card { RiskCard }
+import ./panel/stranded_card { StrandedCard }
 import ./sites/comparison { Comparison }
 
 const config = site.Config {
@@ -27,6 +28,7 @@ view Page() {
       </section>
       <aside>
         <RiskCard/>
+        <StrandedCard/>
         <DriveCard/>
         <Actions/>
       </aside>

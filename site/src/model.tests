@@ -39,6 +39,16 @@ pub fn km_at(all: [Hit], distances: Distances, share: F64) -> F64? {
   none
 }
 
+// A target is in reach if it has a median drive.
+pub fn percent_stranded(all: [Hit], ticked: [Distances]) -> F64? {
+  in_reach = ticked.filter(distances => km_at(all, distances, 0.5) is not none)
+  if in_reach.is_empty() { return none }
+
+  var served = all.filter(it => it.ground == :safe)
+  for distances in in_reach { served.retain(it => meters_from(distances, it.spot) is not none) }
+  percent_on(all, :safe) - 100.0 * served.sum(it => it.density) / all.sum(it => it.density)
+}
+
 // The number in a text such as "12.5%" or "3.1 km".
 pub fn figure(text: Str) -> F64 {
   text.replace("%", "").replace(" km", "").replace("<", "").to_float()

@@ -6,8 +6,9 @@ import ./rules/oval { Lander }
 import ./rules/placement { Placement, Plan }
 import ./rules/risk as risks { Touchdown, touchdowns }
 import ./rules/score { Score }
+import ./rules/stranding { Goal }
 import ./rules/typical { Drive, drive }
-import ./world/region { Region, RegionNumber, Science, invent_region }
+import ./world/region { Region, RegionNumber, Science, Target, invent_region }
 
 pub var region = invent_region(link.linked_region())
 var chosen = link.linked_plan(first_plan(@region)).placement
@@ -21,24 +22,26 @@ pub live placement = @plan.placement
 pub live under = touchdowns(@region.terrain, @placement)
 pub live risk = risks.risk(@under)
 pub live drives = drives_from(@under)
-pub live score = score_with(@risk, @drives)
+pub live score = score_with(@under, @region.targets, @drives)
 
 pub fn score_of(other: Placement) -> Score {
   cells = touchdowns(@region.terrain, other)
-  score_with(risks.risk(cells), drives_from(cells))
+  score_with(cells, @region.targets, drives_from(cells))
 }
 
 fn drives_from(cells: [Touchdown]) -> List<Drive> {
   @region.targets.map(target => drive(cells, target.distances))
 }
 
-fn score_with(chance: Int, all_drives: [Drive]) -> Score {
-  var medians = List<Int?>()
-  for i, target in @region.targets {
-    if is_wanted(target.science) { medians.push(all_drives[i].median()) }
+fn score_with(cells: [Touchdown], targets: [Target], all_drives: [Drive]) -> Score {
+  var goals = List<Goal>()
+  for i, target in targets {
+    if is_wanted(target.science) {
+      goals.push(Goal { distances: target.distances, typical_drive: all_drives[i].median() })
+    }
   }
 
-  Score { risk: chance, drives: medians }
+  Score(cells, goals)
 }
 
 pub fn is_wanted(science: Science) -> Bool { not @left_out.has(science) }

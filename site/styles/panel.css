@@ -12,7 +12,7 @@ aside :is(ul, li, p) { margin: 0; padding: 0; list-style: none }
 aside small { color: var(--muted-foreground) }
 
 .headline { display: flex; justify-content: space-between; align-items: center; gap: 0.5rem }
-.headline output { font-size: 1.5rem; font-weight: 650; line-height: 1; white-space: nowrap }
+.headline :is(output, strong) { font-size: 1.5rem; font-weight: 650; line-height: 1; white-space: nowrap }
 .risk .headline output { font-size: 2.2rem; letter-spacing: -0.03em }
 
 .meter { display: flex; gap: 2px; height: 0.6rem; border-radius: 0.3rem; overflow: hidden }
@@ -26,7 +26,7 @@ aside small { color: var(--muted-foreground) }
 .shares .absent .chance { font-weight: 400 }
 .whole { display: flex; justify-content: space-between }
 
-.drives { padding-top: 0.9rem; border-top: 1px solid var(--border) }
+.stranded, .drives { padding-top: 0.9rem; border-top: 1px solid var(--border) }
 .drives ul { display: grid; gap: 0.3rem }
 .drives li { display: grid; grid-template-columns: 1fr 7rem; align-items: center; column-gap: 0.5rem; line-height: 1.35 }
 .drives label { font-weight: 400 }

@@ -1,8 +1,23 @@
 // What sites are compared by.
+import ./risk { PerMille, Touchdown, risk }
+import ./stranding { Goal, stranded }
 
 // `drives` has the typical drive in meters to each target that counts, or none for one that most
 // safe landings can't reach.
-pub data Score { risk: Int, drives: List<Int?> }
+pub data Score { risk: PerMille, stranded: PerMille?, drives: List<Int?> }
+
+pub fn Score.new(under: [Touchdown], goals: [Goal]) -> Score {
+  require not under.is_empty()
+  claim result.risk == risk(under) and result.stranded == stranded(under, goals)
+  claim result.drives == goals.map(goal => goal.typical_drive)
+  claim (result.stranded is none) == every meters in result.drives { meters is none }
+
+  Score {
+    risk: risk(under),
+    stranded: stranded(under, goals),
+    drives: goals.map(goal => goal.typical_drive),
+  }
+}
 
 pub fn Score.targets_reached(self) -> Int {
   claim result == @drives.size - @drives.count(meters => meters is none)

@@ -1,4 +1,6 @@
-fn site(risk: Int, drives: List<Int?>) -> Score { Score { risk, drives } }
+fn site(risk: PerMille, drives: List<Int?>) -> Score {
+  Score { risk, stranded: if drives.any(meters => meters is not none) { 0 } else { none }, drives }
+}
 
 test "the typical drive is the mean for the targets in reach" {
   expect site(0, [1000, none, 4000]).drive() == 2500
