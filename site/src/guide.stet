@@ -50,4 +50,16 @@ view Explanation() {
     "covers the middle eight in ten. A landing with no route counts as the longest drive. "
     "The map draws each route from the nearest safe cell to the aim point that has one."
   </p>
+  <h3>"Stranded landings"</h3>
+  <p>
+    "A target is in reach if at least half of the safe landings have a route to it. The stranded "
+    "figure is the chance, out of all landings, of coming down on safe ground with no route to at "
+    "least one ticked target in reach, rounded up. With no ticked target in reach, it's None."
+  </p>
+  <h3>"The comparison"</h3>
+  <p>
+    "One site beats another if it's no riskier, its risk plus stranded is no higher, its drive is no "
+    "longer, it reaches every ticked target that the other does, and it's better in one of those "
+    "ways. The two figures are added as they're shown, and None is worse than any sum."
+  </p>
 }

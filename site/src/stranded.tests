@@ -1,4 +1,4 @@
-import test_tabs { open_tab }
+import test_tabs { BrowserTab, css, open_blank_tab, open_tab }
 import ./model { figure, hits, percent_stranded }
 import ./steps { text_of }
 import ./world/region { invent_region }
@@ -35,4 +35,60 @@ test "the stranded figure matches the plain model, as each target is unticked" {
   }
 
   expect text_of(tab, ".stranded strong") == "None"
+}
+
+fn pin_all(queries: List<Text>) -> BrowserTab {
+  tab = open_blank_tab()
+  for query in queries {
+    tab.visit("/?{query}")
+    tab.click("Pin this site")
+  }
+
+  tab
+}
+
+// The table's rows, in order.
+fn rows(tab: BrowserTab) -> List<Text> {
+  cells = tab.texts(css(".pin-number, .site-risk, .site-stranded, .site-drive, .verdict"))
+  cells.chunks(5).map(row => row.join("|"))
+}
+
+test "a nearer site that strands more doesn't win" {
+  tab = pin_all(["x=39&y=30", "x=3&y=15"])
+  expect rows(tab) == ["1|40.4%|27.6%|12.0 km|Unbeaten", "2|40.4%|0.0%|15.0 km|Unbeaten"]
+}
+
+test "sites with no ticked target in reach have no stranded figure, and tie" {
+  tab = pin_all(["x=39&y=30", "x=3&y=15"])
+  for label in ["Lakebed clays", "Hot spring", "Canyon strata"] { tab.click(label) }
+  for label in ["Lava outcrop", "Mesa caprock"] {
+    tab.click(label)
+    expect rows(tab) == ["1|40.4%|None|None|Unbeaten", "2|40.4%|None|None|Unbeaten"]
+  }
+}
+
+test "the figures are added as they're shown, and it's their sum that counts" {
+  tab = pin_all(["region=2&x=133&y=147", "region=2&x=128&y=148", "region=2&x=10&y=10"])
+  expect rows(tab) == [
+    "1|5.6%|0.5%|12.0 km|Unbeaten",
+    "2|5.9%|0.1%|12.1 km|Unbeaten",
+    "3|25.7%|0.0%|16.2 km|Beaten by site 1",
+  ]
+}
+
+test "the Stranded column sorts by number, with None as the largest" {
+  tab = pin_all(["x=39&y=30", "lander=precision&x=26&y=36", "x=3&y=15", "x=51&y=30"])
+  tab.click("Mesa caprock")
+  sort = css("th button", text: "Stranded")
+  tab.click(sort)
+  expect text_of(tab, ".site-stranded") == "0.0%|6.0%|27.6%|None"
+  tab.click(sort)
+  expect text_of(tab, ".site-stranded") == "None|27.6%|6.0%|0.0%"
+}
+
+test "the comparison's heading and the guide give the fourth way" {
+  tab = open_tab("/")
+  expect tab.has_text(css("#sites-title"), "risk plus stranded")
+  tab.click("How it works")
+  expect tab.has_text(css(".guide"), "risk plus stranded")
 }

@@ -15,7 +15,7 @@
 .site-name small { display: block; color: var(--muted-foreground) }
 .site-name:hover span:last-child { text-decoration: underline }
 .site-name[aria-current="true"] .pin-number { outline: 2px solid white; outline-offset: 2px }
-.site-risk, .site-drive { font-weight: 600 }
+.site-risk, .site-stranded, .site-drive { font-weight: 600 }
 
 .pin-number {
   display: grid;

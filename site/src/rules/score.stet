@@ -37,24 +37,44 @@ pub fn Score.drive(self) -> Int? {
   if reached == 0 { none } else { @drives.sum(meters => meters else 0) / reached }
 }
 
+// The risk plus the stranded figure, each as it's shown.
+fn Score.loss(self) -> Int? { @risk + try @stranded }
+
 // A site's mean drive gets shorter when a far target drops out of its reach. So one site only beats
 // another if it reaches every target that the other does.
 pub fn Score.beats(self, other: Score) -> Bool {
-  // It wins just when it's worse in none of the three ways, and better in one.
-  claim result
-    == (not (other.risk < @risk or is_nearer(other, self) or reaches_more(other, self))
-      and (@risk < other.risk or is_nearer(self, other) or reaches_more(self, other)))
+  // It wins just when it's worse in none of the four ways, and better in one.
+  claim result == (is_better_somehow(self, other) and not is_better_somehow(other, self))
 
   claim if result { @risk <= other.risk }
+  claim if result and other.stranded is some(theirs) {
+    @stranded is some(ours) and @risk + ours <= other.risk + theirs
+  }
+
   claim if result and other.drive() is some(theirs) { @drive() is some(ours) and ours <= theirs }
   claim if result {
     every i in 0..other.drives.size { other.drives[i] is none or @drives.get(i) is some(some(_)) }
   }
 
   claim if result { not identical(self, other) }
-  claim if identical(@drives, other.drives) { result == (@risk < other.risk) }
+  claim if identical(@drives, other.drives) and @stranded == other.stranded {
+    result == (@risk < other.risk)
+  }
 
   @is_as_good_as(other) and not other.is_as_good_as(self)
+}
+
+pub spec fn is_better_somehow(site: Score, other: Score) -> Bool {
+  site.risk < other.risk
+    or loses_less(site, other)
+    or is_nearer(site, other)
+    or reaches_more(site, other)
+}
+
+// Having no stranded figure is worse than any sum, and ties with itself.
+pub spec fn loses_less(site: Score, other: Score) -> Bool {
+  site.stranded is some(ours)
+    and (if other.stranded is some(theirs) { site.risk + ours < other.risk + theirs })
 }
 
 // A site that reaches nothing has the longest drive.
@@ -89,17 +109,20 @@ pub fn Score.beaten_by(self, sites: [Score]) -> Int? {
 }
 
 fn Score.is_as_good_as(self, other: Score) -> Bool {
-  claim result == not (other.risk < @risk or is_nearer(other, self) or reaches_more(other, self))
+  claim result == not is_better_somehow(other, self)
 
   for i, theirs in other.drives {
     if theirs is not none and @drives.get(i) is not some(some(_)) { return false }
   }
 
-  is_as_near = match (@drive(), other.drive()) {
+  @risk <= other.risk and is_at_most(@loss(), other.loss()) and is_at_most(@drive(), other.drive())
+}
+
+// None is more than any number.
+fn is_at_most(figure: Int?, other: Int?) -> Bool {
+  match (figure, other) {
     (_, none) => true
     (none, _) => false
     (some(ours), some(theirs)) => ours <= theirs
   }
-
-  is_as_near and @risk <= other.risk
 }

@@ -34,3 +34,18 @@ test "the rival that's named is the safest, then the nearest, then the first" {
   expect beaten.beaten_by([site(30, [800]), beaten, site(30, [700]), site(30, [700])]) == 2
   expect beaten.beaten_by([beaten]) is none and beaten.beaten_by([]) is none
 }
+
+fn stranding(risk: PerMille, chance: PerMille, meters: Int) -> Score {
+  Score { risk, stranded: chance, drives: [meters] }
+}
+
+test "the fourth way is the risk plus the stranded figure, and not that figure alone" {
+  expect stranding(10, 4, 500).beats(stranding(10, 5, 500))
+  expect stranding(10, 5, 500).beats(stranding(15, 0, 500))
+  expect not stranding(10, 6, 400).beats(stranding(15, 0, 500))
+  expect not stranding(15, 0, 400).beats(stranding(10, 6, 500))
+}
+
+test "the rival that's named is still the safest, though another has a lower sum" {
+  expect stranding(50, 50, 900).beaten_by([stranding(40, 0, 100), stranding(30, 60, 800)]) == 1
+}

@@ -8,7 +8,8 @@ pub view Comparison() {
     <h2 id="sites-title">
       "Pinned sites"
       <small>
-        "A site is beaten by one that's as safe, as near and reaches the same targets, and is better in some way."
+        "A site is beaten by one that's better in one of four ways, and worse in none: "
+        "risk, risk plus stranded, typical drive, and the targets that it reaches."
       </small>
     </h2>
     if pins.are_unreadable {

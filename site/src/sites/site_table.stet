@@ -6,18 +6,20 @@ import ../planner
 import ../words
 import ./pins { Site }
 
-// These are the values that the columns sort by. A site that reaches nothing has the longest drive.
-data Row { number: Int, site: Text, risk: Int, drive: Int, reached: Int, beaten_by: Int }
+// These are the values that the columns sort by.
+data Row { number: Int, site: Text, risk: Int, stranded: Int, drive: Int, reached: Int, beaten_by: Int }
 Row is fields.Fields
 
-const no_drive = 1_000_000_000
+// "None" sorts as the largest.
+const no_figure = 1_000_000_000
 
 fn row_for(site: Site) -> Row {
   Row {
     number: site.number,
     site: site.number.zero_pad(2),
     risk: site.score.risk,
-    drive: site.score.drive() else no_drive,
+    stranded: site.score.stranded else no_figure,
+    drive: site.score.drive() else no_figure,
     reached: site.score.targets_reached(),
     beaten_by: pins.beaten_by(site) else 0,
   }
@@ -27,6 +29,7 @@ pub view SiteTable() {
   live columns = [
     column("site", "Site"),
     column("risk", "Risk", numeric: true),
+    column("stranded", "Stranded", numeric: true),
     column("drive", "Typical drive", numeric: true),
     column("reached", "In reach", numeric: true),
     column("beaten_by", "Verdict"),
@@ -48,6 +51,7 @@ view Cell(site: Site, field: Str) {
   match field {
     "site" => <SiteName site={site}/>
     "risk" => <span class="site-risk">{words.percent(site.score.risk)}</span>
+    "stranded" => <span class="site-stranded">{site.score.stranded.map(words.percent) else "None"}</span>
     "drive" => <span class="site-drive">{site.score.drive().map(words.km) else "None"}</span>
     "reached" => <span class="site-reach">
       "{site.score.targets_reached()} of {site.score.drives.size}"
