@@ -175,7 +175,17 @@ test "an oval across the mesa's cliff says how many landings are on the wrong si
   percent = 100.0 * on_top.sum(it => it.density) / safe.sum(it => it.density)
   expect 0.0 < percent < 1.0
   expect text_of(tab, ".drives .target-mesa .note") == "Only <1% of safe landings have a route"
-  expect text_of(tab, ".drives .target-lava .note") == "1% are cut off"
+  expect text_of(tab, ".drives .target-lava .note.wide") == "<1% of safe landings are cut off"
+}
+
+test "a target's row has its range, what's cut off, or both" {
+  (query, row) = each(
+    ("region=1", "4.1 km|3.5 to 4.9 km"),
+    ("x=39&y=30", "10.5 km|47% of safe landings are cut off"),
+    ("region=2&x=128&y=148", "4.4 km|3.2 to 5.5 km|<1% of safe landings are cut off"),
+  )
+  tab = open_tab("/?{query}")
+  expect text_of(tab, ".drives .target-spring :is(strong, .note)") == row
 }
 
 test "an oval that's partly on the mesa says what share of its landings are on top" {

@@ -1,6 +1,6 @@
 // How far the rover would drive to each science target.
 import ../planner
-import ../rules/typical { Drive, Spread }
+import ../rules/typical { CutOff, Drive, Spread }
 import ../words { km, km_figure }
 import ../world/region { Science }
 
@@ -52,7 +52,12 @@ view TargetRow(science: Science, drive: Drive) {
       :typical(spread) => {
         <strong>{km(spread.median)}</strong>
         <Bar spread={spread}/>
-        <small class="note">{range_of(spread)}</small>
+        if spread.long is some(long) {
+          <small class="note">"{km_figure(spread.short)} to {km(long)}"</small>
+        }
+        if share_cut_off(spread.cut_off) is some(part) {
+          <small class="note wide">"{part} of safe landings are cut off"</small>
+        }
       }
       :mostly_unreachable(percent) => {
         <strong>"Mostly unreachable"</strong>
@@ -76,11 +81,11 @@ fn share(percent: Int) -> Text {
   if percent == 0 { "<1%" } else { "{percent}%" }
 }
 
-fn range_of(spread: Spread) -> Text {
-  if spread.percent_with_route == 100 and spread.long is some(long) {
-    "{km_figure(spread.short)} to {km(long)}"
-  } else {
-    "{100 - spread.percent_with_route}% are cut off"
+fn share_cut_off(cut_off: CutOff) -> Text? {
+  match cut_off {
+    :nothing => none
+    :under_one_percent => "<1%"
+    :percent(percent) => "{percent}%"
   }
 }
 

@@ -9,7 +9,10 @@ pub type Drive = unreachable | mostly_unreachable(percent_with_route: Int) | typ
 
 // The median drive, and the drives that a tenth of the landings come under and over. `long` is none
 // if more than a tenth have no route.
-pub data Spread { short: Int, median: Int, long: Int?, percent_with_route: Int }
+pub data Spread { short: Int, median: Int, long: Int?, cut_off: CutOff }
+
+// The share of the safe landings that have no route.
+pub type CutOff = nothing | under_one_percent | percent(Int)
 
 pub fn Drive.median(self) -> Int? {
   claim (result is none) == (self is :unreachable | :mostly_unreachable(_))
@@ -76,17 +79,22 @@ pub fn drive(under: [Touchdown], distances: Distances) -> Drive {
     }
   }
 
-  // The percent with a route is rounded down, so it's never 100 while one landing is stranded.
+  // The percent with a route is rounded down, and the percent that's cut off is rounded up.
   claim if result is :mostly_unreachable(percent) {
     percent * safe <= 100 * routed < (percent + 1) * safe
   }
 
-  claim if result is :typical(Spread { percent_with_route: percent, .. }) {
-    percent * safe <= 100 * routed < (percent + 1) * safe
+  claim if result is :typical(spread) {
+    match spread.cut_off {
+      :nothing => routed == safe
+      :under_one_percent => 0 < 100 * (safe - routed) < safe
+      :percent(percent) => 100 * (safe - routed) >= safe
+        and (percent - 1) * safe < 100 * (safe - routed) <= percent * safe
+    }
   }
 
   claim if result is :typical(spread) {
-    (spread.percent_with_route == 100) == every it in under {
+    (spread.cut_off == :nothing) == every it in under {
       it.ground != :safe or meters_from(distances, it.spot) is not none
     }
   }
@@ -103,14 +111,20 @@ pub fn drive(under: [Touchdown], distances: Distances) -> Drive {
   with_route = weight_within(starts, Int.max_value())
   if with_route == 0 { return :unreachable }
 
-  percent_with_route = 100 * with_route / starts.sum(start => Int(start.weight))
+  whole = starts.sum(start => Int(start.weight))
+  percent_with_route = 100 * with_route / whole
   prove percent_with_route * safe <= 100 * routed < (percent_with_route + 1) * safe
   median = percentile(starts, 50) else return :mostly_unreachable(percent_with_route)
   short = percentile(starts, 10) else panic("a tenth is less than a half")
   long = percentile(starts, 90)
   prove is_percentile(under, distances, 10, short)
   prove if long is some(meters) { is_percentile(under, distances, 90, meters) }
-  :typical(Spread { short, median, long, percent_with_route })
+  :typical(Spread { short, median, long, cut_off: cut_off(whole - with_route, whole) })
+}
+
+fn cut_off(part: Int, whole: Int) -> CutOff {
+  if part == 0 { return :nothing }
+  if 100 * part < whole { :under_one_percent } else { :percent((100 * part).ceil_div(whole)) }
 }
 
 // The shortest distance that this percent of the weight is within, found by halving.

@@ -14,7 +14,7 @@ fn drive_along(strip: Str, weights: List<Weight>) -> Drive {
 
 test "the typical drive is the median by weight" {
   expect drive_along(".....", [5, 10, 10, 66, 9])
-    == :typical(Spread { short: 100, median: 300, long: 300, percent_with_route: 100 })
+    == :typical(Spread { short: 100, median: 300, long: 300, cut_off: :nothing })
 }
 
 test "a touchdown on a hazard has no drive" {
@@ -24,7 +24,7 @@ test "a touchdown on a hazard has no drive" {
 
 test "stranded landings make the typical drive longer" {
   expect drive_along("...#.", [20, 20, 20, 1, 40])
-    == :typical(Spread { short: 0, median: 200, long: none, percent_with_route: 60 })
+    == :typical(Spread { short: 0, median: 200, long: none, cut_off: :percent(40) })
 }
 
 test "a target has no typical drive once more than half of the landings are stranded" {
@@ -34,5 +34,17 @@ test "a target has no typical drive once more than half of the landings are stra
 }
 
 test "one stranded landing is never rounded away" {
-  expect drive_along(".#.", [10_000, 1, 1]) is :typical(Spread { percent_with_route: 99, .. })
+  expect drive_along(".#.", [10_000, 1, 1]) is :typical(Spread { cut_off: :under_one_percent, .. })
+}
+
+test "exactly one percent isn't under one percent, and more is rounded up" {
+  (weight, share) =
+    each((9, CutOff.under_one_percent), (10, CutOff.percent(1)), (11, CutOff.percent(2)))
+  expect drive_along(".#.", [1000 - weight, 1, weight]) is :typical(spread)
+    and spread.cut_off == share
+}
+
+test "there's a range until more than a tenth of the landings are cut off" {
+  expect drive_along("..#.", [450, 450, 1, 100]) is :typical(Spread { long: some(100), .. })
+  expect drive_along("..#.", [450, 449, 1, 101]) is :typical(Spread { long: none, .. })
 }
