@@ -273,3 +273,38 @@ test "the chart puts a site where its axes say that its figures are" {
   expect ((216.0 - figure(y else "")) / 200.0 * 40.0).is_near(figure(risk), 0.02)
   expect tab.attribute(css(".trade .now"), "transform") == transform
 }
+
+// The chart's dashed ring and dots. The caption has to explain them just when there are some.
+fn marks(tab: BrowserTab) -> Text {
+  var marked = tab.texts(css(".dot circle[stroke-dasharray] + text"))
+  if tab.count(css(".now[stroke-dasharray]")) > 0 { marked.push("ring") }
+  expect tab.has_text(css(".trade figcaption"), "dashed dot or ring") == not marked.is_empty()
+  marked.join("|")
+}
+
+test "a dot or the ring is marked while it reaches fewer ticked targets than another" {
+  tab = open_tab("/?lander=precision&x=26&y=36")
+  tab.click("Pin this site")
+  expect text_of(tab, ".site-risk, .site-stranded, .site-drive, .site-reach")
+    == "16.3%|1.7%|0.5 km|1 of 5"
+  expect marks(tab) == ""
+  tab.visit("/?x=125&y=44")
+  expect marks(tab) == "1"
+  tab.click("Pin this site")
+  tab.click("Go to site 1")
+  expect marks(tab) == "1|ring"
+  tab.click("Remove site 1")
+  expect marks(tab) == "ring"
+
+  // Each now reaches one ticked target, though not the same one.
+  for label in ["Lakebed clays", "Hot spring", "Canyon strata"] { tab.click(label) }
+  expect marks(tab) == ""
+}
+
+test "a site or an oval that's left off the chart gets no mark to explain" {
+  tab = open_tab("/?region=24")
+  tab.click("Pin this site")
+  tab.visit("/?region=24&lander=precision&x=0&y=35&heading=62")
+  tab.click("Pin this site")
+  expect tab.count(css(".trade circle")) == 1 and marks(tab) == ""
+}

@@ -37,6 +37,9 @@
 .trade text { fill: var(--muted-foreground); font-size: 12px; text-anchor: middle }
 .trade .risk-tick { text-anchor: end }
 .trade .now { fill: none; stroke: white; stroke-width: 2px }
-.dot circle { fill: var(--pin); stroke: var(--background); stroke-width: 1.5px }
-.dot.beaten circle { fill: #8b92a3 }
+.dot { color: var(--pin) }
+.dot.beaten { color: #8b92a3 }
+.dot circle { fill: currentColor; stroke: var(--background); stroke-width: 1.5px }
+.dot.marked circle { fill: var(--background); stroke: currentColor; stroke-width: 2px }
 .trade .dot text { fill: var(--ink); font-weight: 700 }
+.trade .dot.marked text { fill: currentColor }

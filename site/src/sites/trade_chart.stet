@@ -8,6 +8,7 @@ const right = 342.0
 const top = 16.0
 const bottom = 216.0
 const ticks = 4
+const dashes = "4.5 3"
 
 // The smallest round step with which the ticks cover `most`.
 fn step_for(most: Int, steps: [Int]) -> Int {
@@ -20,6 +21,11 @@ pub view TradeChart() {
   live drive_step = step_for(@scores.filter_map(it => it.drive()).max() else 0, [
     1000, 2000, 3000, 5000, 10_000, 20_000,
   ])
+
+  live most_reached = @scores.map(it => it.targets_reached()).max() else 0
+
+  // A site that reaches nothing isn't on the chart, so it has no mark to explain.
+  fn is_marked(score: Score) -> Bool { 0 < score.targets_reached() < @most_reached }
 
   fn place(score: Score) -> Text? {
     x = left + (right - left) * F64(try score.drive()) / F64(ticks * @drive_step)
@@ -35,17 +41,18 @@ pub view TradeChart() {
     >
       <Axes risk_step={@risk_step} drive_step={@drive_step}/>
       if place(planner.score) is some(transform) {
-        <circle class="now" r="13" transform={transform}/>
+        <circle class="now" r="13" transform={transform} stroke-dasharray={if is_marked(planner.score) { dashes } else { none }}/>
       }
       for site in pins.sites {
         if place(site.score) is some(transform) {
           <g
             class="dot"
             class.beaten={pins.beaten_by(site) is not none}
+            class.marked={is_marked(site.score)}
             data-site={site.number}
             transform={transform}
           >
-            <circle r="9.5"/>
+            <circle r="9.5" stroke-dasharray={if is_marked(site.score) { dashes } else { none }}/>
             <text y="4">"{site.number}"</text>
           </g>
         }
@@ -53,6 +60,9 @@ pub view TradeChart() {
     </svg>
     <figcaption>
       "Risk against typical drive, so lower left is better. The ring is where the oval is now."
+      if @scores.any(score => is_marked(score)) {
+        " A dashed dot or ring reaches fewer ticked targets than another here."
+      }
       if pins.sites.any(site => site.score.drive() is none) {
         " Sites with no target in reach are left out."
       }
