@@ -1,5 +1,6 @@
 // What the page tests do to the map, and read back from it.
 import test_tabs { BrowserTab, css, open_blank_tab }
+import ./model { figure }
 import ./rules/grid { Spot }
 
 pub fn open_touch_tab() -> BrowserTab {
@@ -25,6 +26,13 @@ pub fn click_cell(tab: BrowserTab, x: Int, y: Int) { drag_cells(tab, (x, y), (x,
 
 pub fn is_aimed_at(tab: BrowserTab, x: Int, y: Int) -> Bool {
   tab.attribute(css(".oval"), "transform") == "translate({x}.5 {y}.5)"
+}
+
+// Where the oval's middle is drawn, in cells.
+pub fn aim_of(tab: BrowserTab) -> (F64, F64) {
+  transform = tab.attribute(css(".oval"), "transform") else ""
+  (x, y) = transform.replace("translate(", "").replace(")", "").cut(' ')
+  (figure(x), figure(y else ""))
 }
 
 pub fn text_of(tab: BrowserTab, selector: Str) -> Text { tab.texts(css(selector)).join("|") }
