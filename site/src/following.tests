@@ -1,6 +1,7 @@
 // How the view of a zoomed map follows the aim. These go by where things are on the screen.
-import test_tabs { BoundingBox, BrowserTab, css, open_tab, wait }
-import ./steps { aim_of, is_aimed_at }
+import random
+import test_tabs { BoundingBox, BrowserTab, becomes_true, css, open_tab, wait }
+import ./steps { aim_of, is_aimed_at, point_at_cell }
 
 with test_tabs
 
@@ -44,4 +45,91 @@ test "the view follows an oval that's moved by the keys, and then stays where it
   panned = view_of(tab)
   wait(300ms)
   expect view_of(tab) == panned and not has_aim(tab, panned) and is_aimed_at(tab, 226, 64)
+}
+
+// Whatever `act` does, the view moves just when that takes the aim out of it, and then shows the
+// aim at the same zoom, with nothing beyond the map's edge.
+fn expect_followed(tab: BrowserTab, act: fn()) {
+  (aim, before) = (aim_of(tab), view_of(tab))
+  act()
+  after = view_of(tab)
+  if aim_of(tab) == aim or has_aim(tab, before) {
+    expect after == before
+  } else {
+    expect has_aim(tab, after) and after.width == before.width
+    expect 0.0 <= after.x <= 240.0 - after.width and 0.0 <= after.y <= 160.0 - after.height
+  }
+}
+
+const arrows: List<Text> = ["left", "right", "up", "down"]
+
+type Step = pan | nudge | stride | turn | change_lander | go_to_pin | visit_region
+
+test "the view moves just when the aim leaves it, through drawn runs of moves and pans" {
+  set_time_limit(240s)
+  seed = each(1..=4)
+  var rng = random.new(seed)
+  tab = open_zoomed(times: 1 + seed % 2)
+  tab.press("p")
+  for _ in 0..20 {
+    arrow = arrows[rng.below(4)]
+    match Step.all[rng.below(Step.all.size)] {
+      :pan => pan(tab, arrow, 8)
+      :nudge => expect_followed(tab, () => tab.press_in(css("#oval"), arrow))
+      :stride => for _ in 0..7 {
+        expect_followed(tab, () => tab.press_in(css("#oval"), "shift+{arrow}"))
+      }
+      :turn => expect_followed(tab, () => tab.press("e"))
+      :change_lander => expect_followed(tab, () => tab.click("Precision"))
+      :go_to_pin => expect_followed(tab, () => tab.click("Go to site 1"))
+      :visit_region => for label in ["Next region", "Previous region"] {
+        expect_followed(tab, () => tab.press_in(label, "enter"))
+      }
+    }
+  }
+}
+
+test "the view follows the slide to safer ground, and its Undo" {
+  set_time_limit(120s)
+  tab = open_zoomed()
+  pan(tab, "left", 20)
+  expect_followed(tab, () => {
+    tab.click("Find safer ground")
+    expect becomes_true(5s, () => tab.is_visible("Undo"))
+  })
+
+  pan(tab, "left", 20)
+  expect_followed(tab, () => tab.click("Undo"))
+  expect is_aimed_at(tab, 146, 64)
+}
+
+test "a drag out of view leaves the view alone, but a key that moves the held oval doesn't" {
+  set_time_limit(120s)
+  tab = open_zoomed()
+  before = view_of(tab)
+  point_at_cell(tab, 125, 72)
+  tab.pointer_down()
+  point_at_cell(tab, 135, 72)
+  tab.pointer_up()
+  wait(300ms)
+  expect view_of(tab) == before and not has_aim(tab, before)
+
+  tab.pointer_down()
+  point_at_cell(tab, 140, 72)
+  expect view_of(tab) == before
+  key = each("escape", "right")
+  expect_followed(tab, () => tab.press(key))
+  expect view_of(tab) != before
+}
+
+test "going to a site scrolls the page back to the map's frame, whatever part of the map it shows" {
+  set_time_limit(120s)
+  tab = open_zoomed()
+  tab.resize(360, 740)
+  tab.press("p")
+  pan(tab, each("up", "down"), 20)
+  tab.press_in(css("#oval"), "left")
+  tab.click("Go to site 1")
+  box = tab.bounding_box(frame)
+  expect 0.0 <= box.y.round() <= 740.0 - box.height and has_aim(tab, view_of(tab))
 }
