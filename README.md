@@ -12,7 +12,10 @@ and it has only been tried in Chromium.
 ## Using it
 
 - **Aim** by dragging the oval or clicking the ground. **Turn** it by its arrows or the slider.
-- **Read** the risk and the drives beside the map, and untick the targets that don't matter to you.
+- **Zoom** and pan the map. If anything but a drag moves the aim out of view, the view centers on it,
+  as nearly as the map's edges allow, at the same zoom. Otherwise the view stays where you put it.
+- **Read** the risk, the stranded figure and the drives beside the map, and untick the targets that
+  don't matter to you.
 - **Look for a site** on the *Risk map* and *Driving* layers, or let *Find safer ground* slide the
   oval to a better spot nearby. *Fly 100 landings* scatters a random batch over it.
 - **Pin** sites to compare them in a table and a chart. Each region holds 20, saved in your browser.

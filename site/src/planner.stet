@@ -14,6 +14,9 @@ pub var region = invent_region(link.linked_region())
 var chosen = link.linked_plan(first_plan(@region)).placement
 var left_out = link.linked_left_out()
 
+// How many times anything but a drag has moved the aim. The map's view follows those moves.
+pub var jumps = 0
+
 // A plan keeps to its own corridor, so that has to be the region's.
 pub live plan = Plan(@region.corridor, @chosen)
 tested claim @plan.corridor == @region.corridor
@@ -71,12 +74,17 @@ pub fn write_address() { link.write_address(@region.number, @placement, @left_ou
 pub fn open_region(number: RegionNumber) {
   lander = @placement.lander
   @region = invent_region(number)
-  @chosen = first_plan(@region).flown_by(lander).placement
+  place(first_plan(@region).flown_by(lander).placement)
 }
 
-pub fn place(wanted: Placement) { @chosen = wanted }
+pub fn place(wanted: Placement) {
+  if wanted.aim != @chosen.aim { @jumps += 1 }
+  @chosen = wanted
+}
 
-pub fn aim_at(spot: Spot) { @chosen = @plan.aimed_at(spot).placement }
+pub fn aim_at(spot: Spot) { place(@plan.aimed_at(spot).placement) }
+
+pub fn drag_to(spot: Spot) { @chosen = @plan.aimed_at(spot).placement }
 
 pub fn turn_to(degrees: Int) { @chosen = @plan.turned_to(degrees).placement }
 

@@ -84,7 +84,7 @@ pub fn move(event: PointerEvent) {
 
   point = point_of(event)
   match held.part {
-    :body => planner.aim_at(
+    :body => planner.drag_to(
       held.before.aim.plus(whole(point.x - held.start.x), whole(point.y - held.start.y))
     )
     :handle => {

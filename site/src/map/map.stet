@@ -2,7 +2,8 @@
 import extra/zoomable { Zoom, Zoomable }
 import ../planner
 import ../rehearsal { Landings }
-import ../rules/placement { map_columns, map_rows }
+import ../rules/placement { Aim, map_columns, map_rows }
+import ../world/landforms { Point }
 import ./backdrop { Backdrop }
 import ./dragging
 import ./layers
@@ -13,6 +14,12 @@ import ./target_layer { Routes, Targets }
 
 pub view MapFrame() {
   var zoom = Zoom.new()
+
+  task follow_aim {
+    restart on planner.jumps
+
+    @zoom = showing(@zoom, planner.placement.aim)
+  }
 
   // The frame takes the pointer over while it pans, so only an element round it hears every
   // move and release.
@@ -47,6 +54,18 @@ pub view MapFrame() {
       </div>
     </Zoomable>
   </div>
+}
+
+// An aim that's right on the frame's edge is out of view, whichever way the floats round.
+const edge_slack = 0.000001
+
+// If the aim is out of view, this puts it as near the middle as the map's edges allow.
+fn showing(zoom: Zoom, aim: Aim) -> Zoom {
+  point = Point.middle_of(aim)
+  (x, y) = (point.x / F64(map_columns), point.y / F64(map_rows))
+  half = 0.5 / zoom.scale
+  if max((x - zoom.x).abs(), (y - zoom.y).abs()) < half - edge_slack { return zoom }
+  Zoom.new(scale: zoom.scale, x: x.clamp(half, 1.0 - half), y: y.clamp(half, 1.0 - half))
 }
 
 view ScaleBar() {
