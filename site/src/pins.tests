@@ -150,6 +150,24 @@ test "a saved pin that can't be read doesn't take the others with it" {
   expect tab.stored_keys(:local).any(key => tab.stored(:local, key) == saved)
 }
 
+const some_left_out = "Some saved pins couldn't be read, and were left out."
+
+test "the comparison says that a pin was left out, above the rest, until the next save" {
+  set_time_limit(120s)
+  pins = [saved_pin(4, 50), saved_pin(2, 60).replace("precision", "glider")]
+  tab = open_blank_tab()
+  tab.store(:local, "landing-ellipse-pins", `{"pins":[` + pins.join(",") + "]}")
+  tab.visit("/")
+  expect text_of(tab, ".pin-number") == "4" and tab.is_visible(some_left_out)
+  expect tab.bounding_box(css(".comparison p", text: some_left_out)).y
+    < tab.bounding_box(css(".compared")).y
+
+  tab.click("Pin this site")
+  expect not tab.is_visible(some_left_out)
+  tab.reload()
+  expect tab.texts(css(".pin-number")).sorted() == ["1", "4"] and not tab.is_visible(some_left_out)
+}
+
 // Each of these turns the text of the pin at x = 50, numbered 9, into one that the board can't
 // hold.
 const damages: List<(Text, Text)> = [
