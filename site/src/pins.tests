@@ -202,6 +202,38 @@ test "the sound pins keep their numbers and places, whatever is wrong with anoth
   }
 }
 
+test "there's a notice just when fewer pins are listed than were saved, whatever is wrong" {
+  set_time_limit(120s)
+  tab = open_tab("/")
+  for (good, bad) in damages {
+    damaged = saved_pin(9, 50).replace(good, bad)
+    sound = saved_pin(1, 100)
+    lists: List<List<Text>> = [[sound, damaged], [sound], [damaged], [], [damaged, sound]]
+    for pins in lists {
+      tab.store(:local, "landing-ellipse-pins", `{"pins":[` + pins.join(",") + "]}")
+      expect tab.is_visible(some_left_out) == (tab.count(css(".site-name")) < pins.size)
+    }
+  }
+}
+
+test "the notice lasts, in every tab and region, until any tab saves" {
+  set_time_limit(120s)
+  tab = open_with_pins(20)
+  saved = tab.stored(:local, "landing-ellipse-pins") else panic("nothing was saved")
+  tab.store(:local, "landing-ellipse-pins", saved.replace("]", ",null]"))
+  other = open_tab("/?region=2")
+
+  // Neither a pin that's refused nor one that there's no room to store is a save.
+  tab.click("Pin this site")
+  other.set_storage_full(true)
+  other.click("Pin this site")
+  other.set_storage_full(false)
+  expect tab.is_visible(some_left_out) and other.is_visible(some_left_out)
+
+  tab.click("Remove site 3")
+  expect not tab.is_visible(some_left_out) and not other.is_visible(some_left_out)
+}
+
 test "the page says so if none of the saved pins can be read" {
   tab = open_tab("/")
   expect tab.has_text(css(".comparison .empty"), "Nothing is pinned")
