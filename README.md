@@ -48,8 +48,9 @@ The brief left these open.
   with itself.
 - On the chart, a dot or the ring is dashed if it reaches fewer ticked targets than another there.
 - A saved pin whose heading is outside the corridor is shown and scored at the corridor's nearer side.
-- A saved pin that can't be read is left out, and the others are kept. The page says so only if the
-  whole list is unreadable. Either way, the next save keeps the old text under another key.
+- A saved pin that can't be read, or that has the number or the placement of an earlier one in its
+  region, is left out, and the others are kept. The comparison says so, in every region, until the
+  next save, which keeps the old text under another key.
 
 ## Limits
 

@@ -32,6 +32,12 @@ pub fn read_pinboard(text: Str) -> Pinboard? {
   board
 }
 
+// How many of the saved pins aren't on the board that's read from this text.
+pub fn count_left_out(text: Str) -> Int? {
+  saved = json.parse(text) catch _ { return none }
+  (try saved.at("pins").as_list()).list().size - (try read_pinboard(text)).pins.size
+}
+
 // Within a region, no two pins have the same number or the same placement.
 fn clash(a: Pin, b: Pin) -> Bool {
   a.region == b.region and (a.number == b.number or a.placement == b.placement)

@@ -12,6 +12,9 @@ pub view Comparison() {
         "risk, risk plus stranded, typical drive, and the targets that it reaches."
       </small>
     </h2>
+    if pins.are_some_left_out {
+      <p class="alert warning" role="status">"Some saved pins couldn't be read, and were left out."</p>
+    }
     if pins.are_unreadable {
       <p class="empty">
         "The pins that are saved in this browser couldn't be read. Pinning a site starts a new list."

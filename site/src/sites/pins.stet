@@ -2,14 +2,21 @@
 import storage
 import widgets/toasts
 import ../planner
-import ../rules/pinboard { Pin, PinNumber, Pinboard, max_pins, read_pinboard }
+import ../rules/pinboard { Pin, PinNumber, Pinboard, count_left_out, max_pins, read_pinboard }
 import ../rules/placement { Placement, Plan }
 import ../rules/score { Score }
 
 pub data Site { key number: PinNumber, placement: Placement, score: Score }
 
-live board = storage.slot("landing-ellipse-pins", Pinboard(), from_text: read_pinboard)
+const storage_key = "landing-ellipse-pins"
+
+live board = storage.slot(storage_key, Pinboard(), from_text: read_pinboard)
 pub live are_unreadable = @board.is_unreadable
+
+// This reads the same text as the board, so it goes back to zero when any tab saves.
+live left_out = storage.slot(storage_key, 0, from_text: count_left_out)
+pub live are_some_left_out = @left_out.value > 0
+
 live pins_here = @board.value.pins.filter(pin => pin.region == planner.region.number)
 
 pub live sites = @pins_here.map(site_for).sorted_by(site => site.number)
