@@ -1,11 +1,7 @@
-import json
 import random
 import test_tabs { BrowserTab, css, open_blank_tab, open_tab, wait }
 import ./model { figure }
-import ./rules/grid { Spot }
-import ./rules/pinboard { Pinboard }
-import ./rules/placement { Placement }
-import ./steps { is_aimed_at, point_at_cell, text_of }
+import ./steps { is_aimed_at, open_with_pins, point_at_cell, text_of }
 
 with test_tabs
 
@@ -254,19 +250,6 @@ test "the twenty-first pin is refused, with a reason" {
 
   expect tab.count(css(".site-name")) == 20
   expect tab.is_visible("A region holds 20 pins. Remove one to make room.")
-}
-
-// The pins are in a row, and the oval is south of them.
-fn open_with_pins(count: Size) -> BrowserTab {
-  var board = Pinboard()
-  for x in 0..count {
-    _ = board.add(1, Placement { lander: :precision, aim: Spot { x: 100 + x, y: 20 }, heading: 68 })
-  }
-
-  tab = open_blank_tab()
-  tab.store(:local, "landing-ellipse-pins", json.encode(board))
-  tab.visit("/?lander=precision")
-  tab
 }
 
 test "an Undo that finds the region full is still there once room has been made" {

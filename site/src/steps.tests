@@ -1,12 +1,28 @@
 // What the page tests do to the map, and read back from it.
+import json
 import test_tabs { BrowserTab, css, open_blank_tab }
 import ./model { figure }
 import ./rules/grid { Spot }
+import ./rules/pinboard { Pinboard }
+import ./rules/placement { Placement }
 
 pub fn open_touch_tab() -> BrowserTab {
   tab = open_blank_tab()
   tab.add_touch_screen()
   tab.visit("/")
+  tab
+}
+
+// The pins are in a row, and the oval is south of them.
+pub fn open_with_pins(count: Size) -> BrowserTab {
+  var board = Pinboard()
+  for x in 0..count {
+    _ = board.add(1, Placement { lander: :precision, aim: Spot { x: 100 + x, y: 20 }, heading: 68 })
+  }
+
+  tab = open_blank_tab()
+  tab.store(:local, "landing-ellipse-pins", json.encode(board))
+  tab.visit("/?lander=precision")
   tab
 }
 
