@@ -21,6 +21,8 @@ and it has only been tried in Chromium.
 - **Pin** sites to compare them in a table and a chart. Each region holds 20, saved in your browser.
 - The arrows by the region's name go to another region. The address holds the region, the placement
   and the ticks, so a link shows the same figures. *How it works* lists the keys.
+- Toasts come at the left, under the layers' buttons, and a tall stack of them scrolls. With the page
+  at its top, they never cover the masthead or the risk.
 
 ## What the figures mean
 

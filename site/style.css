@@ -67,8 +67,16 @@ main {
 
 .chart { display: grid; gap: 0.7rem; align-content: start; min-width: 0 }
 
-/* Both bottom corners have controls, so toasts go in the header's free space. */
-@media (width >= 60rem) { .toasts { --toasts-inset: 0.5rem calc(50vw - 14.5rem) auto auto } }
+/* Toasts start below the masthead and the layers' buttons. On a phone the risk comes after the map,
+   so a tall stack scrolls before it gets that far. The widget sets its own height inline. */
+.toasts {
+  --toasts-inset: 7.25rem auto auto 0.75rem;
+  max-height: min(24rem, 100dvh - 8rem) !important;
+  overflow-y: auto;
+  padding-bottom: 0.5rem; /* A toast rises into place, which would flash a scroll bar. */
+}
+
+@media (width >= 60rem) { .toasts { margin-left: 1rem } }
 
 .guide { width: min(54rem, 100vw - 1.5rem); max-width: none }
 .guide header { display: flex; flex-direction: row; justify-content: space-between; align-items: center }
