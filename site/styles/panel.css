@@ -36,7 +36,7 @@ aside small { color: var(--muted-foreground) }
 .drives .cut-off strong { color: var(--alarm) }
 .drives .left-out > :not(label) { opacity: 0.55 }
 
-.bar { position: relative; height: 2px; margin-left: 1.65rem; background: var(--border) }
+.bar { position: relative; height: 2px; margin: 0.5rem 0 0.5rem 1.65rem; background: var(--border) }
 .bar span { position: absolute; top: 50%; translate: 0 -50%; border-radius: 1rem; background: var(--route) }
 .bar .range { height: 6px; opacity: 0.4 }
 .bar .median { width: 3px; height: 11px; margin-left: -1.5px }
