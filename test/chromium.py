@@ -73,7 +73,9 @@ class Page:
                 return reply.get("result", {})
 
     def value(self, expression):
-        reply = self.call("Runtime.evaluate", expression=expression, returnByValue=True)
+        reply = self.call(
+            "Runtime.evaluate", expression=expression, returnByValue=True, awaitPromise=True
+        )
         return reply.get("result", {}).get("value")
 
     def wait_for(self, selector):
