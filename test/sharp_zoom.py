@@ -8,7 +8,8 @@ import time
 
 from chromium import Page
 
-sharp_step = 120  # Out of 255.
+# These are just under half of each one's contrast, since a sharp edge may fall across a pixel.
+label_step, line_step = 120, 90
 
 # The greatest step in green from one pixel to the next, in a box of a screenshot.
 greatest_step = """async (png, {x, y, width, height}) => {
@@ -23,32 +24,60 @@ greatest_step = """async (png, {x, y, width, height}) => {
   )))
 }"""
 
-boxes = {
-    "Canyon strata": "document.querySelector('.target.target-canyon text').getBoundingClientRect()",
-}
+
+def box_around(x, y):
+    return f"""(map => new DOMRect(
+      map.x + {x} * map.width / 240 - 8, map.y + {y} * map.height / 160 - 8, 16, 16,
+    ))(document.querySelector('#board').getBoundingClientRect())"""
+
+
+# These are near enough to the middle to stay in view.
+label = "document.querySelector('.target.target-canyon text').getBoundingClientRect()"
+parts = [
+    ("the oval's outline", box_around(127.8, 80.8), line_step),
+    ("a route", box_around(101, 62), line_step),
+    ("Canyon strata", label, label_step),
+]
 
 
 def expect_sharp(page):
-    """The picture may be blurred while the zoom glides, so this gives it time to come to rest."""
+    """This waits for the zoom to stop gliding, and gives Chromium time to draw it afresh."""
+    page.value("Promise.allSettled(document.getAnimations().map(it => it.finished)).then(() => 0)")
     deadline = time.monotonic() + 20
     while True:
         png = page.call("Page.captureScreenshot")["data"]
-        steps = {name: page.value(f"({greatest_step})('{png}', {box})") for name, box in boxes.items()}
-        if min(steps.values()) >= sharp_step:
+        blurred = [
+            name
+            for name, box, least in parts
+            if page.value(f"({greatest_step})('{png}', {box})") < least
+        ]
+        if not blurred:
             return
         if time.monotonic() > deadline:
-            sys.exit(f"The map is blurred. Its greatest steps are {steps}")
+            sys.exit(f"These are blurred: {', '.join(blurred)}")
 
 
-def open_map(page, motion):
-    page.call("Emulation.setEmulatedMedia", features=[{"name": "prefers-reduced-motion", "value": motion}])
-    page.wait_for("canvas[width='1200']")
-    expect_sharp(page)
+def turn_wheel(page, pixels):
+    box = page.value("document.querySelector('.map-frame').getBoundingClientRect().toJSON()")
+    middle = {"x": box["x"] + box["width"] / 2, "y": box["y"] + box["height"] / 2}
+    ctrl = 2
+    page.call(
+        "Input.dispatchMouseEvent", type="mouseWheel", deltaX=0, deltaY=pixels, modifiers=ctrl, **middle
+    )
 
 
-with Page() as page:
-    open_map(page, "reduce")
-    for scale in [2, 4]:
-        page.click("Zoom in")
-        page.wait_for(f".map[style*='--zoom: {scale}']")
-    expect_sharp(page)
+# The buttons go to full zoom and back, and the wheel stops at scales in between.
+for motion in ["reduce", "no-preference"]:
+    with Page() as page:
+        features = [{"name": "prefers-reduced-motion", "value": motion}]
+        page.call("Emulation.setEmulatedMedia", features=features)
+        page.wait_for("canvas[width='1200']")
+        expect_sharp(page)
+        for step in ["Zoom in", "Zoom in", 30, 30, "Show all", -30, -30, -30]:
+            before = page.value("document.querySelector('.map').getAttribute('style')")
+            if isinstance(step, str):
+                page.click(step)
+            else:
+                turn_wheel(page, step)
+            page.wait_for(f".map:not([style='{before}'])")
+            expect_sharp(page)
