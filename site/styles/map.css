@@ -21,8 +21,9 @@
 
 .map > * { position: absolute; inset: 0; width: 100%; height: 100% }
 
-/* The board is redrawn all through a drag, so it has a layer of its own. */
-#board { will-change: transform; cursor: crosshair; touch-action: none }
+/* The board is redrawn all through a drag, so it has a layer of its own. Asking for that with
+   `transform` would have the browser stretch the layer's pixels as the map zooms. */
+#board { will-change: opacity; cursor: crosshair; touch-action: none }
 .marker { scale: var(--unit) }
 
 .map text {
