@@ -1,6 +1,6 @@
 import test_tabs { BrowserTab, css, open_blank_tab, open_tab }
 import ./model { figure, hits, percent_stranded }
-import ./steps { text_of }
+import ./steps { open_with_pins, text_of }
 import ./world/region { invent_region }
 
 with test_tabs
@@ -91,4 +91,15 @@ test "the comparison's heading and the guide give the fourth way" {
   expect tab.has_text(css("#sites-title"), "risk plus stranded")
   tab.click("How it works")
   expect tab.has_text(css(".guide"), "risk plus stranded")
+}
+
+test "the table's last column isn't cut off, at any width" {
+  set_time_limit(120s)
+  tab = open_with_pins(20)
+  for width in 360..=1440 by 40 {
+    tab.resize(width, 800)
+    (room, last) =
+      (tab.bounding_box(css(".compared > :first-child")), tab.bounding_box("Remove site 1"))
+    expect last.x + last.width <= room.x + room.width
+  }
 }

@@ -8,8 +8,10 @@
   outline: none;
 }
 
-.compared { display: grid; grid-template-columns: minmax(0, 1fr) 24rem; align-items: start; gap: 1.5rem }
-@media (width < 70rem) { .compared { grid-template-columns: minmax(0, 1fr) } }
+/* The chart goes under the table unless there's room for it beside all the columns. */
+.compared { display: flex; flex-wrap: wrap; align-items: start; gap: 1.5rem }
+.compared > :first-child { flex: 999 1 43rem; min-width: 0 }
+.compared :is(th, th button, .verdict.muted) { white-space: normal }
 
 .site-name { display: flex; align-items: center; gap: 0.7rem; line-height: 1.3; text-align: start; white-space: nowrap }
 .site-name small { display: block; color: var(--muted-foreground) }
@@ -30,7 +32,7 @@
   font-weight: 700;
 }
 
-.trade { max-width: 28rem; margin: 0 }
+.trade { flex: 1 1 24rem; max-width: 28rem; margin: 0 }
 .trade svg { display: block; width: 100% }
 .trade figcaption { margin-top: 0.4rem; color: var(--muted-foreground); font-size: 0.85rem }
 .trade .grid { stroke: var(--border) }
