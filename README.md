@@ -75,6 +75,7 @@ every call that returns. That the page never panics is only tested.
 | A target that's cut off is reported as unreachable. | A region has all five targets, each on ground that the rover can cross, and its distances are worked out to those, over its own terrain. If ground that the rover can't cross fences a target in, no cell outside has a distance to it. A cell that has a route always has a distance, and no route is shorter. A target is unreachable just when no safe cell under the oval has a distance. | That the panel and the map say so, and that the panel gives the right reason. |
 | Every cell under the oval is counted in exactly one class. | Each cell under the oval is listed once, with its own class and the weight for its place in the oval, and no other cell is. The classes' counts add up to the cells. Their chances add up to 100%, and the hazards' to the risk. | The two tables that the claims share with the code: that the oval points along its heading, and that the weights follow the bell curve. Every lander is tried on every heading. |
 | The same placement always gives the same risk. | The risk is a function of the terrain and the placement alone. The Risk map works out, for every cell, the same risk as the panel does for aiming there. | That the page shows the same figures after other moves, a reload, a link or a pin. That it asks for the Risk map of the current region, lander and heading, and colors it rightly. That a later version gives today's figures (see below). |
+| A stranded figure of 0.0% hides no stranded landing. | The figure is the chance that's described above, rounded up. It's zero just when every safe cell under the oval has a route to each target in reach, and "None" just when no target is in reach. | That the page works it out for the ticked targets, each with its own distances and typical drive, and that the panel and the table show it. |
 | The oval only turns within the allowed directions. | A plan's heading is always in its corridor. An allowed heading is kept as it was asked for, and any other goes to the corridor's nearer side. A handle gives the allowed heading that lies closest to its bearing. | That the page makes its plan, and each saved pin's, from the region's corridor. That a handle's bearing is the pointer's. |
 
 These are proved too:
@@ -82,14 +83,16 @@ These are proved too:
 - A route that's found is one that the rover may drive, and is as long as its first cell's distance.
   It starts on a safe cell under the oval. That it's the nearest one to the aim is only tested.
 - A target's typical drive is the median that's described above. The range beside it runs from a
-  tenth of the safe landings to nine tenths. The percent with a route is rounded down, so it's 100
-  only if no safe landing is stranded.
-- One site beats another just when the rule above says so, and wins never go round in a circle. A
-  site is unbeaten just when no other beats it, and otherwise the safest that does is named. That a
-  site is scored on the ticked targets is only tested.
+  tenth of the safe landings to nine tenths. It's only missing if under nine tenths have a route. The
+  percent with a route is rounded down. The share that's cut off is rounded up, is under one percent
+  just when it says so, and is nothing just when every safe landing has a route.
+- One site beats another just when the rule above says so. No site beats one whose risk plus stranded
+  figure is lower, and wins never go round in a circle. A site is unbeaten just when no other beats
+  it, and otherwise the safest that does is named. That a site is scored on the ticked targets, and
+  which dots are dashed, are only tested.
 - No two saved pins in a region share a number or a placement. Pinning or removing one changes no
   other, and a pin is refused only if it's new and the region is full. That Undo loses no pin, and
-  that a damaged pin costs no other, are only tested.
+  that a damaged pin costs no other and is reported, are only tested.
 - *Find safer ground* keeps the lander and the corridor. Each step is checked, as it's taken, to
   lower the risk. It finds no step only where no turn of a degree and no move of a cell is safer. It
   doesn't look for the safest site on the map.
@@ -97,8 +100,10 @@ These are proved too:
 Nothing is proved about what's drawn. Page tests read back the figures, lists and drawings, and
 compare the risk and the medians with a plain model in floats (site/src/model.tests). They try
 every short two-finger gesture that starts on the ground, to see that a pan or a pinch never aims.
-The scripts in test/ need Python. They open the built site in Chromium, to see that it works once
-the connection has dropped, and that a drag ends even if its release is lost.
+They also check that a zoomed view follows the aim through drawn runs of moves, and where the toasts
+are in 52 sizes of window. The scripts in test/ need Python. They open the built site in Chromium, to
+see that it works once the connection has dropped, that a drag ends even if its release is lost, and
+that lines and labels are sharp as the map zooms. That dragging is smooth was only measured by hand.
 
 **Pins and links rely on a region's number always giving the same terrain.** Tests hold ten of the
 9,999 regions, and every oval's weights, to recorded digests, and some links and pins to recorded
