@@ -45,7 +45,10 @@ pub fn percent_stranded(all: [Hit], ticked: [Distances]) -> F64? {
   if in_reach.is_empty() { return none }
 
   var served = all.filter(it => it.ground == :safe)
-  for distances in in_reach { served.retain(it => meters_from(distances, it.spot) is not none) }
+  for distances in in_reach {
+    served.retain(it => meters_from(distances, it.spot) is not none)
+  }
+
   percent_on(all, :safe) - 100.0 * served.sum(it => it.density) / all.sum(it => it.density)
 }
 

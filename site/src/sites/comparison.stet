@@ -13,7 +13,9 @@ pub view Comparison() {
       </small>
     </h2>
     if pins.are_some_left_out {
-      <p class="alert warning" role="status">"Some saved pins couldn't be read, and were left out."</p>
+      <p class="alert warning" role="status">
+        "Some saved pins couldn't be read, and were left out."
+      </p>
     }
     if pins.are_unreadable {
       <p class="empty">

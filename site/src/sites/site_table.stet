@@ -7,7 +7,16 @@ import ../words
 import ./pins { Site }
 
 // These are the values that the columns sort by.
-data Row { number: Int, site: Text, risk: Int, stranded: Int, drive: Int, reached: Int, beaten_by: Int }
+data Row {
+  number: Int,
+  site: Text,
+  risk: Int,
+  stranded: Int,
+  drive: Int,
+  reached: Int,
+  beaten_by: Int,
+}
+
 Row is fields.Fields
 
 // "None" sorts as the largest.
@@ -51,7 +60,9 @@ view Cell(site: Site, field: Str) {
   match field {
     "site" => <SiteName site={site}/>
     "risk" => <span class="site-risk">{words.percent(site.score.risk)}</span>
-    "stranded" => <span class="site-stranded">{site.score.stranded.map(words.percent) else "None"}</span>
+    "stranded" => <span class="site-stranded">
+      {site.score.stranded.map(words.percent) else "None"}
+    </span>
     "drive" => <span class="site-drive">{site.score.drive().map(words.km) else "None"}</span>
     "reached" => <span class="site-reach">
       "{site.score.targets_reached()} of {site.score.drives.size}"

@@ -41,7 +41,12 @@ pub view TradeChart() {
     >
       <Axes risk_step={@risk_step} drive_step={@drive_step}/>
       if place(planner.score) is some(transform) {
-        <circle class="now" r="13" transform={transform} stroke-dasharray={if is_marked(planner.score) { dashes } else { none }}/>
+        <circle
+          class="now"
+          r="13"
+          transform={transform}
+          stroke-dasharray={if is_marked(planner.score) { dashes } else { none }}
+        />
       }
       for site in pins.sites {
         if place(site.score) is some(transform) {
