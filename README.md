@@ -18,9 +18,14 @@ and it has only been tried in Chromium.
   don't matter to you.
 - **Look for a site** on the *Risk map* and *Driving* layers, or let *Find safer ground* slide the
   oval to a better spot nearby. *Fly 100 landings* scatters a random batch over it.
+- **Search the map** for up to five separate sites that fit a risk ceiling even off aim, and for the
+  safest. Choose one from the list or the map to move the oval there, or *Pin all*.
 - **Pin** sites to compare them in a table and a chart. Each region holds 20, saved in your browser.
-- The arrows by the region's name go to another region. The address holds the region, the placement
-  and the ticks, so a link shows the same figures. *How it works* lists the keys.
+- The arrows by the region's name go to another region. The address holds the region, the placement,
+  the ticks, the aim error and the ceiling, so a link shows the same figures. *How it works* lists
+  the keys.
+- The map labels a target that's unreachable or mostly unreachable. Pins' numbers and candidates'
+  marks are drawn over the targets.
 - Toasts come at the left, under the layers' buttons, and a tall stack of them scrolls. With the page
   at its top, they never cover the masthead or the risk.
 
@@ -53,6 +58,31 @@ The brief left these open.
 - A saved pin that can't be read, or that has the number or the placement of an earlier one in its
   region, is left out, and the others are kept. The comparison says so, in every region, until the
   next save, which keeps the old text under another key.
+
+## Off aim, and the search
+
+- The **aim error** is 0 to 1,000 m in steps of 100, and starts at 300. The **ceiling** is 0.0% to
+  20.0% in tenths, and starts at 5.0%. Both are kept across regions. A link's value that's unreadable
+  or not allowed gives the starting value.
+- A placement's **off-aim risk** is the highest risk of the same lander and heading, aimed at any cell
+  whose center is within the aim error of its aim, the edge included. Such an aim may lie off the map.
+  It changes no verdict.
+- Its **exposure** is its off-aim risk plus its own stranded figure, as they're shown. It **fits** if
+  it has a ticked target in reach, and its exposure is at most the ceiling.
+- The search needs a ticked target. It tries the current lander at every cell, **on the corridor's two
+  ends and each multiple of 5° between them**, so a heading in between may do a little better.
+- Placements that fit are ranked by most ticked targets in reach, then shortest typical drive in
+  meters, lowest exposure, northmost, westmost and lowest heading. Candidate A is the first. Each next
+  one, up to E, is the first whose aim is at least 2 km from every earlier candidate's.
+- **Safest** is the first when exposure ranks before drive, so targets in reach still come first. It
+  needn't keep its distance, and may repeat another.
+- If nothing fits, the page offers the lowest ceiling that something would fit, or says that 20.0%
+  wouldn't do.
+- The search moves and pins nothing. *Pin all* pins the candidates in order, Safest last, and skips any
+  that's already pinned. If there isn't room for all, it pins none.
+- Changing the region, the lander, the ticks or either setting clears the candidates and ends a running
+  search, and changing it back doesn't restore them. Moving, turning or pinning the oval does neither.
+  Candidates aren't kept over a reload.
 
 ## Limits
 
