@@ -127,6 +127,14 @@ test "a target that a few landings can reach isn't marked unreachable on the map
   expect text_of(tab, ".map .cut-off text") == "Mesa caprock|unreachable"
 }
 
+test "the map labels just the targets that the panel calls mostly unreachable" {
+  tab = open_tab("/?region=23")
+  expect text_of(tab, ".drives .target-lakebed strong") == "Mostly unreachable"
+  expect text_of(tab, ".map .mostly-cut-off text") == "Lakebed clays|mostly unreachable"
+  tab.visit("/")
+  expect tab.count(css(".map .mostly-cut-off")) == 0
+}
+
 test "a route runs from the aim point to its target" {
   tab = open_tab("/")
   for target in invent_region(1).targets[..4] {

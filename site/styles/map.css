@@ -73,6 +73,7 @@
 
 .target path { fill: var(--route); stroke: var(--ink); stroke-width: 0.5px }
 .target.cut-off path { fill: var(--ink); stroke: var(--alarm) }
+.target.mostly-cut-off path { fill: var(--alarm) }
 .target.left-out { opacity: 0.5 }
 .map text.warning { fill: var(--alarm); font-size: 2.9px }
 

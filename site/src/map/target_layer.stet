@@ -36,10 +36,12 @@ fn route_to(target: Target) -> Text {
 pub view Targets() {
   for i, target in planner.region.targets key i {
     is_cut_off = planner.drives[i] is :unreachable
+    is_mostly_cut_off = planner.drives[i] is :mostly_unreachable(_)
     <g
       class="target target-{target.science.name}"
       class.left-out={not planner.is_wanted(target.science)}
       class.cut-off={is_cut_off}
+      class.mostly-cut-off={is_mostly_cut_off}
       transform="translate({target.spot.x}.5 {target.spot.y}.5)"
       aria-hidden="true"
     >
@@ -47,6 +49,11 @@ pub view Targets() {
         <path d="M0 -2.3L2.3 0L0 2.3L-2.3 0Z"/>
         <text y="-3.6">{target.science.label}</text>
         if is_cut_off { <text class="warning" y="5.6">"unreachable"</text> }
+
+        // On one line, this would run off a phone's map for a target near the edge.
+        if is_mostly_cut_off {
+          <text class="warning" y="5.6">"mostly "<tspan x="0" dy="3">"unreachable"</tspan></text>
+        }
       </g>
     </g>
   }
