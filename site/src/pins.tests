@@ -1,7 +1,7 @@
 import random
 import test_tabs { BrowserTab, css, open_blank_tab, open_tab, wait }
 import ./model { figure }
-import ./steps { is_aimed_at, open_with_pins, point_at_cell, text_of }
+import ./steps { drag_cells, is_aimed_at, open_with_pins, point_at_cell, text_of }
 
 with test_tabs
 
@@ -71,6 +71,17 @@ test "a click on a pin's number on the map goes to that site" {
   tab.pointer_down()
   tab.pointer_up()
   expect is_aimed_at(tab, 146, 64)
+}
+
+test "a pin's number is drawn over a target, and a drag that starts on it still moves the oval" {
+  tab = open_tab("/?lander=precision&x=26&y=36")
+  tab.click("Pin this site")
+  tab.press_in(css("#oval"), "down")
+
+  // What comes later in an SVG is drawn on top.
+  expect text_of(tab, "#board :is(.target-mesa, .pin-mark) text") == "Mesa caprock|1"
+  drag_cells(tab, (26, 36), (46, 36))
+  expect is_aimed_at(tab, 46, 37)
 }
 
 test "Undo puts a pin back in its own region" {

@@ -67,7 +67,7 @@
 .handle:hover .reach { fill: #ffffff40 }
 .handle path { stroke: var(--ink); stroke-width: 0.55px; stroke-linecap: round; stroke-linejoin: round }
 
-.routes, .target, .scale-bar { pointer-events: none }
+.routes, .target, .pin-mark, .scale-bar { pointer-events: none }
 .routes { fill: none; stroke: var(--route); stroke-width: calc(0.4px * var(--unit)); stroke-linejoin: round }
 .routes .casing { stroke: #17110f80; stroke-width: calc(0.95px * var(--unit)) }
 
@@ -78,9 +78,9 @@
 .map text.warning { fill: var(--alarm); font-size: 2.9px }
 
 .pinned ellipse { fill: none; stroke: white; stroke-width: calc(0.25px * var(--unit)); stroke-dasharray: 1.4 1; opacity: 0.75 }
-.pinned .marker { cursor: pointer }
-.pinned circle { fill: var(--pin); stroke: var(--ink); stroke-width: 0.5px }
-.map .pinned text { fill: var(--ink); font-size: 3.1px; stroke: none }
+.pinned .marker { fill: transparent; cursor: pointer }
+.pin-mark circle { fill: var(--pin); stroke: var(--ink); stroke-width: 0.5px }
+.map .pin-mark text { fill: var(--ink); font-size: 3.1px; stroke: none }
 
 .layer-bar { display: flex; flex-wrap: wrap; justify-content: space-between; align-items: center; gap: 0.5rem 1rem }
 .hint { margin: 0; color: var(--muted-foreground); font-size: 0.9rem }

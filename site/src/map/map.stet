@@ -9,7 +9,7 @@ import ./dragging
 import ./layers
 import ./oval_layer { CountedCells, Oval }
 import ./overlays { Overlay }
-import ./pin_layer { PinnedOvals }
+import ./pin_layer { PinNumbers, PinnedOvals }
 import ./target_layer { Routes, Targets }
 
 pub view MapFrame() {
@@ -49,6 +49,7 @@ pub view MapFrame() {
           <Oval/>
           <Landings/>
           <Targets/>
+          <PinNumbers/>
           <ScaleBar/>
         </svg>
       </div>
