@@ -2,7 +2,7 @@
 import ./grid { Spot }
 import ./oval { Patch, Weight, bell_weight, footprint, is_under, stays_in_reach, times_listed }
 import ./placement { Aim, Placement }
-import ./terrain { Ground, Terrain }
+import ./terrain { Ground, Terrain, classify }
 
 part proofs/risk
 
@@ -89,6 +89,36 @@ pub fn rounded_up(part: Int, whole: Int) -> Int {
   claim result == per_mille(part, whole)
 
   (1000 * part).ceil_div(whole)
+}
+
+// The risk of an oval that's aimed at any cell, on the map or off it.
+pub spec fn risk_at(terrain: Terrain, patches: [Patch], x: Int, y: Int) -> Int {
+  per_mille(hazard_weight(terrain, patches, x, y), patches.sum(it => Int(it.weight)))
+}
+
+pub spec fn hazard_weight(terrain: Terrain, patches: [Patch], x: Int, y: Int) -> Int {
+  patches.sum(it => if is_hazard(terrain, x + it.east, y + it.south) { Int(it.weight) } else { 0 })
+}
+
+pub spec fn is_hazard(terrain: Terrain, x: Int, y: Int) -> Bool {
+  not (terrain.cells.rows.get(y) is some(row)
+    and row.get(x) is some(cell)
+    and classify(cell) == :safe)
+}
+
+// On the map, that's the very risk that the panel gives.
+pub proof fn risk_at_is_the_risk(terrain: Terrain, placement: Placement, patches: [Patch]) {
+  require footprint(placement.lander, placement.heading) returns _
+  require patches == footprint(placement.lander, placement.heading)
+  claim if risk(touchdowns(terrain, placement)) returns chance {
+    risk_at(terrain, patches, placement.aim.x, placement.aim.y) == chance
+  }
+
+  if touchdowns(terrain, placement) returns under {
+    prove under.sum(it => it.weight) == patches.sum(patch => Int(patch.weight))
+    prove under.sum(it => if it.ground != :safe { it.weight } else { 0 })
+      == hazard_weight(terrain, patches, placement.aim.x, placement.aim.y)
+  }
 }
 
 pub data Share { key ground: Ground, cells: Int, chance: Int }
