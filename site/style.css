@@ -1,4 +1,5 @@
 @import "stet/look";
+@import "./styles/finder.css";
 @import "./styles/map.css";
 @import "./styles/panel.css";
 @import "./styles/sites.css";

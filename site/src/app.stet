@@ -1,5 +1,6 @@
 import site
 import widgets/toasts
+import ./finder/finder { Finder }
 import ./guide { Guide }
 import ./keys
 import ./map/layer_bar { LayerBar }
@@ -32,6 +33,7 @@ view Page() {
         <DriveCard/>
         <Actions/>
       </aside>
+      <Finder/>
       <Comparison/>
     </main>
     <Guide/>

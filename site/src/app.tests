@@ -58,7 +58,9 @@ test "a link that's copied straight after a move has that move" {
   tab.click("Lava outcrop")
   tab.click("Copy link")
   link = tab.copied() else panic("nothing was copied")
-  expect link.ends_with("/?region=1&lander=guided&x=146&y=65&heading=68&skip=spring-lava")
+  expect link.ends_with(
+    "/?region=1&lander=guided&x=146&y=65&heading=68&error=300&ceiling=5.0&skip=spring-lava"
+  )
   other = open_tab("/?{link.cut('?').1 else ""}", browser: "friend")
   expect text_of(other, "aside") == text_of(tab, "aside")
 }

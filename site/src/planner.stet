@@ -1,10 +1,13 @@
-// The page's state: the region, the oval's place in it, and the targets that matter. Every figure
-// is derived from those.
+// The page's state: the region, the oval's place in it, the targets that matter and the two
+// settings. Every figure is derived from those.
 import ./link
+import ./rules/fit { Ceiling }
 import ./rules/grid { Spot }
+import ./rules/hazards { Hazards }
+import ./rules/off_aim { AimError, off_aim_risk }
 import ./rules/oval { Lander }
 import ./rules/placement { Placement, Plan }
-import ./rules/risk as risks { Touchdown, touchdowns }
+import ./rules/risk as risks { PerMille, Touchdown, touchdowns }
 import ./rules/score { Score }
 import ./rules/stranding { Goal }
 import ./rules/typical { Drive, drive }
@@ -13,6 +16,8 @@ import ./world/region { Region, RegionNumber, Science, Target, invent_region }
 pub var region = invent_region(link.linked_region())
 var chosen = link.linked_plan(first_plan(@region)).placement
 var left_out = link.linked_left_out()
+pub var aim_error: AimError = link.linked_aim_error() else 300
+pub var ceiling: Ceiling = link.linked_ceiling() else 50
 
 // How many times anything but a drag has moved the aim. The map's view follows those moves.
 pub var jumps = 0
@@ -26,6 +31,11 @@ pub live under = touchdowns(@region.terrain, @placement)
 pub live risk = risks.risk(@under)
 pub live drives = drives_from(@under)
 pub live score = score_with(@under, @region.targets, @drives)
+pub live off_aim = off_aim_of(@placement)
+
+live hazards = Hazards(@region.terrain)
+
+pub fn off_aim_of(other: Placement) -> PerMille { off_aim_risk(@hazards, other, @aim_error) }
 
 pub fn score_of(other: Placement) -> Score {
   cells = touchdowns(@region.terrain, other)
@@ -54,6 +64,10 @@ pub fn want(science: Science, is_ticked: Bool) {
   if not is_ticked { @left_out.push(science) }
 }
 
+pub fn set_aim_error(meters: AimError) { @aim_error = meters }
+
+pub fn set_ceiling(chance: Ceiling) { @ceiling = chance }
+
 // The oval starts out between the canyon and the basin.
 fn first_plan(place: Region) -> Plan {
   x = (0.5 * (place.landscape.canyon.x + place.landscape.basin.center.x)).to_int_clamped(0, 239)
@@ -63,13 +77,13 @@ fn first_plan(place: Region) -> Plan {
 
 // A browser limits how often the address may change, so this waits for the oval to rest.
 task keep_address {
-  restart on @region.number, @placement, @left_out
+  restart on @region.number, @placement, @aim_error, @ceiling, @left_out
 
   await sleep(200ms)
   write_address()
 }
 
-pub fn write_address() { link.write_address(@region.number, @placement, @left_out) }
+pub fn write_address() { link.write_address(@region.number, @placement, @aim_error, @ceiling, @left_out) }
 
 pub fn open_region(number: RegionNumber) {
   lander = @placement.lander

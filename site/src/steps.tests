@@ -66,3 +66,8 @@ pub fn cells_drawn(tab: BrowserTab, selector: Str) -> List<Spot> {
 
   cells
 }
+
+pub fn set_ceiling(tab: BrowserTab, percent: Str) {
+  tab.type("Ceiling (%)", percent)
+  tab.press("tab")
+}

@@ -15,6 +15,8 @@ aside small { color: var(--muted-foreground) }
 .headline :is(output, strong) { font-size: 1.5rem; font-weight: 650; line-height: 1; white-space: nowrap }
 .risk .headline output { font-size: 2.2rem; letter-spacing: -0.03em }
 
+.off-aim, .fit { display: flex; justify-content: space-between; align-items: baseline; gap: 0.5rem; line-height: 1.3 }
+
 .meter { display: flex; gap: 2px; height: 0.6rem; border-radius: 0.3rem; overflow: hidden }
 .meter span { min-width: 2px; background: var(--ground) }
 

@@ -1,4 +1,4 @@
-.comparison {
+.finder, .comparison {
   display: grid;
   grid-column: 1 / -1;
   gap: 0.75rem;

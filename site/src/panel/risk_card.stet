@@ -12,6 +12,10 @@ pub view RiskCard() {
       <h2 id="risk-title">"Landing risk"<small>"Chance of ground not known to be safe"</small></h2>
       <output>{percent(planner.risk)}</output>
     </div>
+    <p class="off-aim">
+      <span>"Off-aim risk "<small>"if the aim is up to {planner.aim_error.with_commas()} m out"</small></span>
+      <strong>{percent(planner.off_aim)}</strong>
+    </p>
     <div class="meter" aria-hidden="true">
       for share in @shares if share.cells > 0 {
         <span class="ground-{share.ground.name}" style.flex-grow={share.chance}></span>

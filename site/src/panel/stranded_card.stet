@@ -1,6 +1,7 @@
-// How likely the current placement is to leave the rover cut off.
+// How likely the current placement is to leave the rover cut off, and whether it then fits.
 import ../planner
 import ../words { percent }
+import ./fit_note { FitNote }
 
 pub view StrandedCard() {
   <section class="stranded" aria-labelledby="stranded-title">
@@ -11,5 +12,6 @@ pub view StrandedCard() {
       </h2>
       <strong role="status">{planner.score.stranded.map(percent) else "None"}</strong>
     </div>
+    <p class="fit"><FitNote score={planner.score} off_aim={planner.off_aim}/></p>
   </section>
 }

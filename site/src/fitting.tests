@@ -1,0 +1,89 @@
+// The two settings, the off-aim risk, and whether a site fits.
+import test_tabs { BrowserTab, css, open_tab, wait }
+import ./steps { set_ceiling, text_of }
+
+with test_tabs
+
+fn risks(tab: BrowserTab) -> Text { text_of(tab, ".risk output, .off-aim strong") }
+
+fn settings(tab: BrowserTab) -> Text { "{tab.value("Aim error")}|{tab.value("Ceiling (%)")}" }
+
+test "the first site doesn't fit the starting settings" {
+  tab = open_tab("/")
+  expect settings(tab) == "300|5.0" and risks(tab) == "35.3%|40.0%"
+  expect text_of(tab, ".fit > *") == "Doesn't fit|Exposure 40.0% is over the 5.0% ceiling"
+}
+
+test "the off-aim risk starts at the risk, and grows with the error" {
+  tab = open_tab("/?x=125&y=44")
+  for (error, figure) in [
+    ("0", "6.3%"), ("100", "7.1%"), ("300", "9.0%"), ("500", "11.3%"), ("1,000", "17.2%"),
+  ] {
+    tab.type("Aim error", "{error} m")
+    expect risks(tab) == "6.3%|{figure}"
+  }
+}
+
+test "an aim that's off the map counts" { expect risks(open_tab("/?x=0&y=15")) == "51.4%|62.6%" }
+
+test "a site fits a ceiling that equals its exposure and no lower one, after a reload too" {
+  set_time_limit(120s)
+  tab = open_tab("/?x=125&y=44")
+  for (ceiling, note) in [
+    ("9.0", "Fits|Exposure 9.0% is within the 9.0% ceiling"),
+    ("8.9", "Doesn't fit|Exposure 9.0% is over the 8.9% ceiling"),
+  ] {
+    set_ceiling(tab, ceiling)
+    expect text_of(tab, ".fit > *") == note
+    wait(210ms)
+    tab.reload()
+    expect text_of(tab, ".fit > *") == note
+  }
+}
+
+test "the stranded figure counts toward the exposure, and a site needs a target in reach" {
+  tab = open_tab("/?lander=precision&x=26&y=36&error=0&ceiling=17.9")
+  expect risks(tab) == "16.3%|16.3%" and text_of(tab, ".stranded strong") == "1.7%"
+  expect text_of(tab, ".fit > *") == "Doesn't fit|Exposure 18.0% is over the 17.9% ceiling"
+  tab.click("Mesa caprock")
+  expect text_of(tab, ".fit > *") == "Doesn't fit|No ticked target is in reach"
+}
+
+test "the settings are kept in the address, and across regions" {
+  tab = open_tab("/")
+  wait(210ms)
+  tab.type("Aim error", "700 m")
+  wait(210ms)
+  expect tab.address().contains("&error=700&ceiling=5.0&")
+  set_ceiling(tab, "12.5")
+  wait(210ms)
+  expect tab.address().contains("&error=700&ceiling=12.5&")
+  tab.click("Next region")
+  expect settings(tab) == "700|12.5"
+}
+
+test "a link's setting that's unreadable or not allowed gives the starting value" {
+  set_time_limit(120s)
+  (query, values) = each(
+    ("error=0&ceiling=0", "0|0.0"),
+    ("error=1000&ceiling=20.0", "1000|20.0"),
+    ("error=1100&ceiling=20.1", "300|5.0"),
+    ("error=-100&ceiling=-0.1", "300|5.0"),
+    ("error=250&ceiling=7.25", "300|5.0"),
+    ("error=far&ceiling=7.5", "300|7.5"),
+    ("error=500&ceiling=99999999999999999999", "500|5.0"),
+    ("error=&ceiling=NaN", "300|5.0"),
+  )
+  expect settings(open_tab("/?{query}")) == values
+}
+
+test "a typed ceiling that isn't allowed changes nothing, and its keys aren't shortcuts" {
+  tab = open_tab("/")
+  for typed in ["20.1", "-1", "7.25", "low", ""] {
+    set_ceiling(tab, typed)
+    expect tab.has_text(css(".fit"), "the 5.0% ceiling")
+  }
+
+  tab.press_in("Ceiling (%)", "2")
+  expect tab.count(css(".shows-hazards")) == 1
+}
