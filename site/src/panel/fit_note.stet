@@ -5,20 +5,20 @@ import ../rules/risk { PerMille }
 import ../rules/score { Score }
 import ../words { percent }
 
-pub view FitNote(score: Score, off_aim: PerMille) {
-  live ceiling = percent(planner.ceiling)
+pub view FitNote(score: Score, off_aim: PerMille, is_brief: Bool = false) {
+  live ceiling = if is_brief { percent(planner.ceiling) } else { "the {percent(planner.ceiling)} ceiling" }
 
   match fit(score, off_aim, planner.ceiling) {
     :fits(exposure) => {
       <span class="badge success">"Fits"</span>
-      <small>"Exposure {percent(exposure)} is within the {@ceiling} ceiling"</small>
+      <small>"Exposure {percent(exposure)} is within {@ceiling}"</small>
     }
     :too_exposed(exposure) => {
-      <span class="badge warning">"Doesn't fit"</span>
-      <small>"Exposure {percent(exposure)} is over the {@ceiling} ceiling"</small>
+      <span class="badge danger">"Doesn't fit"</span>
+      <small>"Exposure {percent(exposure)} is over {@ceiling}"</small>
     }
     :nothing_in_reach => {
-      <span class="badge warning">"Doesn't fit"</span>
+      <span class="badge danger">"Doesn't fit"</span>
       <small>"No ticked target is in reach"</small>
     }
   }

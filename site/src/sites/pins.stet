@@ -4,9 +4,10 @@ import widgets/toasts
 import ../planner
 import ../rules/pinboard { Pin, PinNumber, Pinboard, count_left_out, max_pins, read_pinboard }
 import ../rules/placement { Placement, Plan }
+import ../rules/risk { PerMille }
 import ../rules/score { Score }
 
-pub data Site { key number: PinNumber, placement: Placement, score: Score }
+pub data Site { key number: PinNumber, placement: Placement, score: Score, off_aim: PerMille }
 
 const storage_key = "landing-ellipse-pins"
 
@@ -19,15 +20,20 @@ pub live are_some_left_out = @left_out.value > 0
 
 live pins_here = @board.value.pins.filter(pin => pin.region == planner.region.number)
 
-pub live sites = @pins_here.map(site_for).sorted_by(site => site.number)
+// What's saved may have been edited, so it goes through the corridor like any other placement.
+live placements = @pins_here.map(pin => Plan(planner.region.corridor, pin.placement).placement)
+
+// These are kept apart, since a tick changes only the first, and the aim error only the second.
+live scores = @placements.map(placement => planner.score_of(placement))
+live off_aim_risks = @placements.map(placement => planner.off_aim_of(placement))
+
+pub live sites = List.filled_by(@pins_here.size, at => site_at(at)).sorted_by(site => site.number)
 
 // The number of the site that the oval is on.
 pub live current = @sites.first_where(site => site.placement == planner.placement)?.number
 
-fn site_for(pin: Pin) -> Site {
-  // What's saved may have been edited, so it goes through the corridor like any other placement.
-  placement = Plan(planner.region.corridor, pin.placement).placement
-  Site { number: pin.number, placement, score: planner.score_of(placement) }
+fn site_at(at: Int) -> Site {
+  Site { number: @pins_here[at].number, placement: @placements[at], score: @scores[at], off_aim: @off_aim_risks[at] }
 }
 
 // The safest of the sites that beat this one.

@@ -2,7 +2,9 @@
 import fields
 import icons { Icon }
 import extra/data_table { actions_column, column }
+import ../panel/fit_note { FitNote }
 import ../planner
+import ../rules/fit { exposure }
 import ../words
 import ./pins { Site }
 
@@ -11,9 +13,11 @@ data Row {
   number: Int,
   site: Text,
   risk: Int,
+  off_aim: Int,
   stranded: Int,
   drive: Int,
   reached: Int,
+  exposure: Int,
   beaten_by: Int,
 }
 
@@ -27,9 +31,11 @@ fn row_for(site: Site) -> Row {
     number: site.number,
     site: site.number.zero_pad(2),
     risk: site.score.risk,
+    off_aim: site.off_aim,
     stranded: site.score.stranded else no_figure,
     drive: site.score.drive() else no_figure,
     reached: site.score.targets_reached(),
+    exposure: exposure(site.score, site.off_aim) else no_figure,
     beaten_by: pins.beaten_by(site) else 0,
   }
 }
@@ -38,9 +44,11 @@ pub view SiteTable() {
   live columns = [
     column("site", "Site"),
     column("risk", "Risk", numeric: true),
+    column("off_aim", "Off aim", numeric: true),
     column("stranded", "Stranded", numeric: true),
     column("drive", "Typical drive", numeric: true),
     column("reached", "In reach", numeric: true),
+    column("exposure", "Fit"),
     column("beaten_by", "Verdict"),
     actions_column("Remove"),
   ]
@@ -60,6 +68,7 @@ view Cell(site: Site, field: Str) {
   match field {
     "site" => <SiteName site={site}/>
     "risk" => <span class="site-risk">{words.percent(site.score.risk)}</span>
+    "off_aim" => <span class="site-off-aim">{words.percent(site.off_aim)}</span>
     "stranded" => <span class="site-stranded">
       {site.score.stranded.map(words.percent) else "None"}
     </span>
@@ -67,6 +76,7 @@ view Cell(site: Site, field: Str) {
     "reached" => <span class="site-reach">
       "{site.score.targets_reached()} of {site.score.drives.size}"
     </span>
+    "exposure" => <span class="site-fit"><FitNote score={site.score} off_aim={site.off_aim} is_brief={true}/></span>
     "beaten_by" => match pins.beaten_by(site) {
       some(rival) => <span class="verdict muted">"Beaten by site {rival}"</span>
       none => <span class="verdict badge primary">"Unbeaten"</span>
