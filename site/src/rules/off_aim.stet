@@ -121,3 +121,5 @@ pub fn RiskArea.off_aim_risk(self, aim: Spot, error: AimError) -> Int {
 
   highest
 }
+
+pub fn RiskArea.risk_of(self, aim: Spot) -> Int { @risks.at(aim.plus(-@corner.x, -@corner.y)) }

@@ -1,6 +1,8 @@
 // What sites are compared by.
+import ./driving { Distances }
 import ./risk { PerMille, Touchdown, risk }
 import ./stranding { Goal, stranded }
+import ./typical { drive }
 
 // `drives` has the typical drive in meters to each target that counts, or none for one that most
 // safe landings can't reach.
@@ -17,6 +19,16 @@ pub fn Score.new(under: [Touchdown], goals: [Goal]) -> Score {
     stranded: stranded(under, goals),
     drives: goals.map(goal => goal.typical_drive),
   }
+}
+
+// The score that the panel gives these cells. `ticked` has the distances to each ticked target.
+pub fn score_for(under: [Touchdown], ticked: [Distances]) -> Score {
+  var goals = List<Goal>()
+  for distances in ticked {
+    goals.push(Goal { distances, typical_drive: drive(under, distances).median() })
+  }
+
+  Score(under, goals)
 }
 
 pub fn Score.targets_reached(self) -> Int {

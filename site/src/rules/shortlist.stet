@@ -43,13 +43,13 @@ pub fn shortlist(prospects: [Prospect], ceiling: Ceiling) -> Outcome {
     :nothing_fits(none) => every it in prospects { it.exposure > 200 }
   }
 
-  fitting = prospects.filter(it => it.exposure <= ceiling)
-  safest = fitting.min_by(it => (-it.reached, it.exposure, it.drive, place_of(it))) else {
+  var left = prospects.filter(it => it.exposure <= ceiling)
+  safest = copy left.min_by(it => (-it.reached, it.exposure, it.drive, place_of(it))) else {
     lowest = prospects.min_by(it => it.exposure) else return :nothing_fits(none)
     return :nothing_fits(Ceiling.of(lowest.exposure))
   }
 
-  var candidates = List<Prospect>(), left = copy fitting
+  var candidates = List<Prospect>()
   while candidates.size < max_candidates {
     next = copy (left.min_by(it => (-it.reached, it.drive, it.exposure, place_of(it))) else break)
     candidates.push(next)
