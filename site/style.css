@@ -11,6 +11,7 @@
   --font-size: 15px;
   --route: #a9fff0;
   --pin: #f0a35e;
+  --candidate: #e9f1ff;
   --ink: #17110f;
   --alarm: #ff9d94;
 }

@@ -1,6 +1,6 @@
 // What the page tests do to the map, and read back from it.
 import json
-import test_tabs { BrowserTab, css, open_blank_tab }
+import test_tabs { BrowserTab, becomes_true, css, open_blank_tab }
 import ./model { figure }
 import ./rules/grid { Spot }
 import ./rules/pinboard { Pinboard }
@@ -70,4 +70,14 @@ pub fn cells_drawn(tab: BrowserTab, selector: Str) -> List<Spot> {
 pub fn set_ceiling(tab: BrowserTab, percent: Str) {
   tab.type("Ceiling (%)", percent)
   tab.press("tab")
+}
+
+pub fn finish_search(tab: BrowserTab) {
+  expect tab.count(css("progress")) == 1
+  expect becomes_true(10s, () => tab.count(css("progress")) == 0)
+}
+
+pub fn search(tab: BrowserTab) {
+  tab.click("Search the map")
+  finish_search(tab)
 }

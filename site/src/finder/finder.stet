@@ -1,4 +1,10 @@
 // The section where the map is searched for sites that fit.
+import icons { Icon }
+import ../planner
+import ../rules/fit { Ceiling, max_ceiling }
+import ../words { percent }
+import ./candidate_table { CandidateTable }
+import ./searching
 import ./settings { Settings }
 
 pub view Finder() {
@@ -10,6 +16,48 @@ pub view Finder() {
         "which is its off-aim risk plus stranded, is at most the ceiling."
       </small>
     </h2>
-    <form><Settings/></form>
+    <form on.submit={searching.begin()}>
+      <Settings/>
+      <button id="search" class="primary" disabled={not searching.has_targets} aria-busy={searching.is_under_way}>
+        <Icon name={icons.search}/>"Search the map"
+      </button>
+    </form>
+    <div class="search-state">
+      <p role="status">{summary()}</p>
+      <NextStep/>
+    </div>
+    if not searching.candidates.is_empty() { <CandidateTable/> }
   </section>
+}
+
+fn summary() -> Text {
+  if not searching.has_targets { return "Tick at least one target to search." }
+  ceiling = percent(planner.ceiling)
+  match searching.progress {
+    none => "The search tries the {planner.placement.lander.label} lander at every cell."
+    some(:under_way(_)) => "Searching…"
+    some(:done(:found(ranked, _))) =>
+      "Found {ranked.size.with_noun("site that fits", "separate sites that fit")} {ceiling}, and the safest."
+    some(:done(:nothing_fits(some(lowest)))) =>
+      "Nothing fits {ceiling}. The lowest ceiling that something would fit is {percent(lowest)}."
+    some(:done(:nothing_fits(none))) => "Nothing fits, and nothing would fit even {percent(max_ceiling)}."
+  }
+}
+
+// Each of these buttons goes once it's pressed, so it hands the focus back.
+view NextStep() {
+  match searching.progress {
+    some(:under_way(done)) => {
+      <progress aria-label="Search progress" max="100" value={done}></progress>
+      <button on.click={
+        searching.cancel()
+        Window.focus("search")
+      }>"Cancel"</button>
+    }
+    some(:done(:nothing_fits(some(lowest)))) => <button on.click={
+      searching.begin_at(lowest)
+      Window.focus("search")
+    }>"Search again at {percent(lowest)}"</button>
+    else => {}
+  }
 }

@@ -1,0 +1,105 @@
+// Runs a search of the map, and keeps what it found for as long as that's still the answer.
+import worker
+import ../planner
+import ../rules/fit { Ceiling }
+import ../rules/off_aim { AimError }
+import ../rules/oval { Lander }
+import ../rules/placement { Placement }
+import ../rules/risk { PerMille }
+import ../rules/score { Score }
+import ../rules/sweep { Brief, Progress, advance, start }
+import ../world/region { Science }
+
+data Question { region: Int, lander: Lander, ticked: List<Science>, error: AimError, ceiling: Ceiling }
+data Search { question: Question, progress: Progress }
+
+live question = Question {
+  region: planner.region.number,
+  lander: planner.placement.lander,
+  ticked: Science.all.filter(science => planner.is_wanted(science)),
+  error: planner.aim_error,
+  ceiling: planner.ceiling,
+}
+
+var search: Search? = none
+
+pub live has_targets = not @question.ticked.is_empty()
+pub live progress = if @search is some(last) and last.question == @question { some(last.progress) } else { none }
+pub live is_under_way = @progress is some(:under_way(_))
+
+pub data Candidate { key name: Text, placement: Placement, score: Score, off_aim: PerMille }
+
+pub const safest_name = "Safest"
+const letters: List<Text> = ["A", "B", "C", "D", "E"]
+
+pub live candidates: List<Candidate> = match @progress {
+  some(:done(:found(ranked, safest))) =>
+    List.filled_by(ranked.size, at => candidate(letters[at], ranked[at].placement))
+      + [candidate(safest_name, safest.placement)]
+  else => []
+}
+
+fn candidate(name: Str, placement: Placement) -> Candidate {
+  Candidate { name, placement, score: planner.score_of(placement), off_aim: planner.off_aim_of(placement) }
+}
+
+pub fn begin() {
+  if @has_targets and not @is_under_way { run(@question) }
+}
+
+pub fn begin_at(ceiling: Ceiling) {
+  planner.set_ceiling(ceiling)
+  begin()
+}
+
+pub fn cancel() {
+  run.stop()
+  @search = none
+}
+
+task drop_old_search {
+  restart on @question
+
+  if @search?.question != @question { cancel() }
+}
+
+const rows_per_report = 40
+const turn_on_this_thread = 5ms
+
+action run(asked: Question) {
+  restart if running
+
+  @search = Search { question: asked, progress: :under_way(0) }
+  brief = Brief {
+    terrain: planner.region.terrain,
+    corridor: planner.region.corridor,
+    ticked: planner.region.targets.filter(it => asked.ticked.has(it.science)).map(it => it.distances),
+    lander: asked.lander,
+    error: asked.error,
+    ceiling: asked.ceiling,
+  }
+
+  var kept = await worker.keep(() => start(brief))
+  if edit kept is some(helper) {
+    loop {
+      if report(asked, await helper.run((edit sweep) => advance(edit sweep, rows_per_report))) { return }
+    }
+  }
+
+  // A worker has to be fetched, so there may be none once the connection has dropped. The page then
+  // does the work itself, in turns that leave most of each frame for dragging.
+  var sweep = start(brief)
+  loop {
+    await sleep(1ms)
+    began = Clock.monotonic()
+    while Clock.monotonic() - began < turn_on_this_thread {
+      if report(asked, advance(edit sweep, 1)) { return }
+    }
+  }
+}
+
+// Returns true once the search is over.
+fn report(asked: Question, progress: Progress) -> Bool {
+  @search = Search { question: asked, progress }
+  progress is :done(_)
+}
