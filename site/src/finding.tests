@@ -1,7 +1,7 @@
 // Searches of the map, and the candidates that they list.
 import test_tabs { BrowserTab, css, open_tab, wait }
 import ./model { figure }
-import ./steps { finish_search, is_aimed_at, search, set_ceiling, text_of }
+import ./steps { click_cell, drag_cells, finish_search, is_aimed_at, search, set_ceiling, text_of }
 
 with test_tabs
 
@@ -55,8 +55,9 @@ test "with no aim error, two candidates are exactly 2 km apart" {
   set_time_limit(120s)
   tab = open_tab("/")
   search(tab)
+  expect tab.count(css(".candidate-mark")) == 6
   tab.type("Aim error", "0 m")
-  expect listed(tab).is_empty()
+  expect listed(tab).is_empty() and tab.count(css(".candidate-mark")) == 0
   search(tab)
   expect listed(tab) == [
     "A 124,46,38", "B 140,34,80", "C 105,39,98", "D 117,65,45", "E 157,45,98", "Safest 134,39,85",
@@ -135,6 +136,22 @@ test "a search shows its progress, and can be canceled and begun again by the ke
   tab.press("enter")
   finish_search(tab)
   expect listed(tab) == first_six
+}
+
+test "each candidate is marked at its aim, over the targets, and a click on its tag goes there" {
+  set_time_limit(120s)
+  tab = open_tab("/")
+  search(tab)
+  expect text_of(tab, "#board :is(.target-mesa, .candidate-mark) text")
+    == "Mesa caprock|unreachable|A|B|C|D|E|Safest"
+  for (x, y) in [(127, 45), (147, 42), (89, 50), (167, 45), (166, 25), (136, 39)] {
+    expect tab.count(css(".candidate-mark[transform='translate({x}.5 {y}.5)']")) == 1
+  }
+
+  click_cell(tab, 89, 44)
+  expect is_aimed_at(tab, 89, 50) and tab.value("Heading") == "38"
+  drag_cells(tab, (89, 44), (89, 64))
+  expect is_aimed_at(tab, 89, 70)
 }
 
 type Change = region | lander | tick | aim_error | ceiling

@@ -80,7 +80,12 @@
 .pinned ellipse { fill: none; stroke: white; stroke-width: calc(0.25px * var(--unit)); stroke-dasharray: 1.4 1; opacity: 0.75 }
 .pinned .marker { fill: transparent; cursor: pointer }
 .pin-mark circle { fill: var(--pin); stroke: var(--ink); stroke-width: 0.5px }
-.map .pin-mark text { fill: var(--ink); font-size: 3.1px; stroke: none }
+.map :is(.pin-mark, .candidate-mark) text { fill: var(--ink); font-size: 3.1px; stroke: none }
+
+/* Only a tag takes a click, and not while the oval is on its site, where it would hinder a drag. */
+.candidate-mark { fill: var(--candidate); stroke: var(--ink); stroke-width: 0.4px; pointer-events: none }
+.candidate-mark path { stroke: var(--candidate) }
+.candidate-mark:not(.current) rect { pointer-events: auto; cursor: pointer }
 
 .layer-bar { display: flex; flex-wrap: wrap; justify-content: space-between; align-items: center; gap: 0.5rem 1rem }
 .hint { margin: 0; color: var(--muted-foreground); font-size: 0.9rem }

@@ -5,6 +5,7 @@ import ../rehearsal { Landings }
 import ../rules/placement { Aim, map_columns, map_rows }
 import ../world/landforms { Point }
 import ./backdrop { Backdrop }
+import ./candidate_layer { CandidateMarks }
 import ./dragging
 import ./layers
 import ./oval_layer { CountedCells, Oval }
@@ -49,6 +50,7 @@ pub view MapFrame() {
           <Oval/>
           <Landings/>
           <Targets/>
+          <CandidateMarks/>
           <PinNumbers/>
           <ScaleBar/>
         </svg>
