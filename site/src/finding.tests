@@ -1,7 +1,9 @@
 // Searches of the map, and the candidates that they list.
 import test_tabs { BrowserTab, css, open_tab, wait }
 import ./model { figure }
-import ./steps { click_cell, drag_cells, finish_search, is_aimed_at, search, set_ceiling, text_of }
+import ./steps {
+  click_cell, drag_cells, finish_search, is_aimed_at, open_with_pins, search, set_ceiling, text_of,
+}
 
 with test_tabs
 
@@ -86,6 +88,8 @@ test "if nothing fits, the lowest ceiling that would do is offered" {
   finish_search(tab)
   expect tab.value("Ceiling (%)") == "5.6" and listed(tab) == ["A 105,15,100", "Safest 105,15,100"]
   expect figures(tab).all(row => row.starts_with("4.6%|5.6%|0.0%|12.4 km|"))
+  tab.click("Pin all")
+  expect tab.count(css(".site-name")) == 1
 }
 
 test "the mesa alone needs perfect aim and a high ceiling, and no target at all gives no search" {
@@ -152,6 +156,54 @@ test "each candidate is marked at its aim, over the targets, and a click on its 
   expect is_aimed_at(tab, 89, 50) and tab.value("Heading") == "38"
   drag_cells(tab, (89, 44), (89, 64))
   expect is_aimed_at(tab, 89, 70)
+}
+
+test "Pin all pins the rest in order, and leaves the list and the oval as they are" {
+  set_time_limit(120s)
+  tab = open_tab("/")
+  search(tab)
+  tab.click("Go to candidate B")
+  tab.click("Pin this site")
+  tab.click("Pin all")
+  expect listed(tab) == first_six and is_aimed_at(tab, 147, 42)
+  for at, name in ["B", "A", "C", "D", "E", "Safest"] {
+    tab.click("Go to candidate {name}")
+    expect tab.is_disabled("Pinned as site {at + 1}")
+  }
+
+  tab.click("Pin all")
+  expect tab.is_visible("They're all pinned already.") and tab.count(css(".site-name")) == 6
+}
+
+test "Pin all pins none unless there's room for all" {
+  set_time_limit(120s)
+  tab = open_with_pins(15)
+  tab.click("Guided")
+  search(tab)
+  tab.click("Pin all")
+  expect tab.count(css(".site-name")) == 15
+  expect tab.is_visible(
+    "There isn't room for them all, so none was pinned. A region holds 20 pins."
+  )
+
+  tab.click("Remove site 3")
+  tab.click("Pin all")
+  expect tab.count(css(".site-name")) == 20
+    and tab.is_visible("Pinned 6 sites in the comparison below.")
+}
+
+test "on a phone, the candidates fit the page, and no tag covers another or a pin's number" {
+  set_time_limit(120s)
+  tab = open_tab(each("/", "/?region=2", "/?region=2&lander=ballistic&ceiling=5.6"))
+  tab.resize(360, 740)
+  search(tab)
+  tab.click("Pin all")
+  expect not tab.overflows_horizontally(css("html"))
+  numbers = tab.bounding_boxes(css(".pin-mark circle"))
+  tags = tab.bounding_boxes(css(".candidate-mark rect"))
+  for tag in tags {
+    expect tags.count(it => it.overlaps(tag)) == 1 and not numbers.any(it => it.overlaps(tag))
+  }
 }
 
 type Change = region | lander | tick | aim_error | ceiling

@@ -1,7 +1,8 @@
 // The section where the map is searched for sites that fit.
 import icons { Icon }
 import ../planner
-import ../rules/fit { Ceiling, max_ceiling }
+import ../rules/fit { max_ceiling }
+import ../sites/pins
 import ../words { percent }
 import ./candidate_table { CandidateTable }
 import ./searching
@@ -44,7 +45,7 @@ fn summary() -> Text {
   }
 }
 
-// Each of these buttons goes once it's pressed, so it hands the focus back.
+// A button that goes once it's pressed hands the focus back.
 view NextStep() {
   match searching.progress {
     some(:under_way(done)) => {
@@ -58,6 +59,9 @@ view NextStep() {
       searching.begin_at(lowest)
       Window.focus("search")
     }>"Search again at {percent(lowest)}"</button>
+    some(:done(:found(_, _))) => <button on.click={pins.pin_all(searching.candidates.map(it => it.placement))}>
+      <Icon name={icons.map_pin}/>"Pin all"
+    </button>
     else => {}
   }
 }

@@ -13,12 +13,13 @@ const scales = [1.0, 2.0]
 // `east` and `south` are from the aim to the tag's middle, before it's scaled.
 pub data Tag { aim: Spot, half_width: F64, east: F64 = 0.0, south: F64 = 0.0 }
 
-// Each tag goes on the first side that has the fewest clashes with the map's edge, the earlier
-// tags, and the numbers that are at the pins or would be at the aims.
+// Each tag goes on the first side that has the fewest clashes with the map's edge, the other tags,
+// and the numbers that are at the pins or would be at the aims. The last is the widest, so it
+// chooses first.
 pub fn arrange(wanted: [Tag], pins: [Spot]) -> List<Tag> {
   numbers = (pins + wanted.map(tag => tag.aim)).map(aim => Tag { aim, half_width: pin_radius })
   var placed = List<Tag>()
-  for tag in wanted {
+  for tag in reverse wanted {
     (across, down) = (gap + tag.half_width, gap + half_height)
     sides = [
       Tag { ..tag, south: -down },
@@ -35,7 +36,7 @@ pub fn arrange(wanted: [Tag], pins: [Spot]) -> List<Tag> {
     )
   }
 
-  placed
+  placed.reversed()
 }
 
 fn count_overlaps(tag: Tag, others: [Tag]) -> Int {
@@ -62,7 +63,7 @@ fn overlap(a: Tag, b: Tag, scale: F64) -> Bool {
 
 test "a tag goes above its aim, unless the map's edge, a pin or another tag is in the way" {
   tag = Tag { aim: Spot { x: 100, y: 50 }, half_width: 2.5 }
-  expect arrange([tag, tag], []).map(it => it.south < 0.0) == [true, false]
+  expect arrange([tag, tag], []).map(it => it.south < 0.0) == [false, true]
   expect arrange([tag], [Spot { x: 101, y: 40 }])[0].south > 0.0
   expect arrange([Tag { ..tag, aim: Spot { x: 100, y: 9 } }], [])[0].south > 0.0
   expect arrange([Tag { ..tag, aim: Spot { x: 238, y: 50 } }], [])[0].east < 0.0

@@ -92,6 +92,28 @@ pub fn Pinboard.add(
   none
 }
 
+// Pins the placements in order, skipping any that's already pinned, and returns how many were new.
+// If there isn't room for them all, it pins none.
+pub fn Pinboard.add_all(edit self, region: Int, placements: [Placement]) -> Int? {
+  claim if result is none { identical(self, old self) }
+  claim every pin in old @pins { @pins.has(pin) }
+  claim if result is some(added) {
+    @pins.size == old @pins.size + added and every placement in placements {
+      any pin in @pins { pin.region == region and pin.placement == placement }
+    }
+  }
+
+  claim every pin in @pins {
+    (old @pins).has(pin) or (pin.region == region and placements.has(pin.placement))
+  }
+
+  var next = copy self
+  for placement in placements { _ = try next.add(region, placement) }
+  added = next.pins.size - @pins.size
+  @pins = next.pins
+  added
+}
+
 pub spec fn is_taken(pins: [Pin], region: Int, number: Int) -> Bool {
   any pin in pins { pin.region == region and pin.number == number }
 }

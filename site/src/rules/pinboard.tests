@@ -27,6 +27,18 @@ test "a full region takes another pin once one is removed" {
   expect board.add(1, at(20)) == 7
 }
 
+test "several are pinned in order if there's room for the new ones, and otherwise none is" {
+  var board = Pinboard()
+  for x in 0..18 { _ = board.add(1, at(x)) }
+  board.remove(Pin { region: 1, number: 7, placement: at(6) })
+  before = copy board
+  expect board.add_all(1, [at(30), at(31), at(32), at(33)]) is none and board == before
+
+  expect board.add_all(1, [at(32), at(0), at(31), at(30), at(32)]) == 3
+  expect [32, 0, 31, 30].map(x => board.number_of(1, at(x)) else 0) == [7, 1, 19, 20]
+  expect board.add_all(1, [at(30)]) == 0 and board.add_all(2, [at(30)]) == 1
+}
+
 test "a saved board with two pins of one number isn't read" {
   var board = Pinboard()
   _ = board.add(1, at(5))

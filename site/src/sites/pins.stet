@@ -51,6 +51,19 @@ pub fn pin_current() {
   }
 }
 
+pub fn pin_all(wanted: [Placement]) {
+  region = planner.region.number
+  unpinned = wanted.filter(placement => not @placements.has(placement))
+  match @board.change(it => it.add_all(region, unpinned)) {
+    some(0) => toasts.show("They're all pinned already.", duration: 3s)
+    some(added) => toasts.show("Pinned {added.with_noun("site", "sites")} in the comparison below.", duration: 3s)
+    none => toasts.show(
+      "There isn't room for them all, so none was pinned. A region holds {max_pins} pins.",
+      kind: :warning,
+    )
+  }
+}
+
 fn add(region: Int, placement: Placement, wanted: PinNumber) -> PinNumber? {
   @board.change(it => it.add(region, placement, wanted: wanted))
 }
