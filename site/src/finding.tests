@@ -206,6 +206,12 @@ test "on a phone, the candidates fit the page, and no tag covers another or a pi
   }
 }
 
+test "the guide says which headings are tried" {
+  tab = open_tab("/")
+  tab.click("How it works")
+  expect tab.has_text(css(".guide"), "the corridor's two ends and each multiple of 5° between them")
+}
+
 type Change = region | lander | tick | aim_error | ceiling
 
 fn make(tab: BrowserTab, change: Change, is_back: Bool) {

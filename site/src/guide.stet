@@ -3,6 +3,7 @@ import widgets/dialog { Dialog }
 import widgets/shortcuts
 import ./keys
 import ./rules/grid { cell_meters }
+import ./rules/sweep { heading_step }
 import ./rules/terrain { rover_slope_limit }
 
 var is_open = false
@@ -55,6 +56,22 @@ view Explanation() {
     "A target is in reach if at least half of the safe landings have a route to it. The stranded "
     "figure is the chance, out of all landings, of coming down on safe ground with no route to at "
     "least one ticked target in reach, rounded up. With no ticked target in reach, it's None."
+  </p>
+  <h3>"Off aim"</h3>
+  <p>
+    "The off-aim risk is the highest risk of the same lander and heading, aimed at any cell within "
+    "the aim error, even one off the map. A site's exposure is that plus its own stranded figure, as "
+    "they're shown. It fits if it has a ticked target in reach, and its exposure is at most the "
+    "ceiling. None of this changes a verdict."
+  </p>
+  <h3>"The search"</h3>
+  <p>
+    "It tries the current lander at every cell, on the corridor's two ends and each multiple of "
+    "{heading_step}° between them. Placements that fit are ranked by most ticked targets in reach, then "
+    "shortest typical drive, lowest exposure, northmost, westmost and lowest heading. A is the first, "
+    "and each next one, up to E, is the first that's at least 2 km from all those before it. Safest "
+    "is the first when exposure ranks before drive, and may be near another, or the same. Changing "
+    "the region, lander, ticks, aim error or ceiling clears the candidates."
   </p>
   <h3>"The comparison"</h3>
   <p>
