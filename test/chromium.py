@@ -78,8 +78,8 @@ class Page:
         )
         return reply.get("result", {}).get("value")
 
-    def wait_for(self, selector):
-        deadline = time.monotonic() + 20
+    def wait_for(self, selector, seconds=20):
+        deadline = time.monotonic() + seconds
         while not self.value(f"document.querySelector({json.dumps(selector)}) != null"):
             if time.monotonic() > deadline:
                 sys.exit(f"The page never showed {selector}")

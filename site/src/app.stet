@@ -15,7 +15,10 @@ import ./sites/comparison { Comparison }
 
 const config = site.Config {
   base: "./",
-  wasm: ["site/src/rules/risk_map", "site/src/rules/sweep", "site/src/world/region", "site/src/world/relief"],
+  wasm: [
+    "site/src/rules/risk_map", "site/src/rules/sweep", "site/src/world/region",
+    "site/src/world/relief",
+  ],
 }
 
 view Page() {

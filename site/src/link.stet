@@ -31,7 +31,13 @@ pub fn linked_left_out() -> List<Science> {
   (router.query("skip") else "").split('-').list().filter_map(name => Science.from_name(name))
 }
 
-pub fn write_address(region: RegionNumber, placement: Placement, error: AimError, ceiling: Ceiling, left_out: [Science]) {
+pub fn write_address(
+  region: RegionNumber,
+  placement: Placement,
+  error: AimError,
+  ceiling: Ceiling,
+  left_out: [Science],
+) {
   Placement { lander, aim, heading } = placement
   skip = left_out.map(science => science.name).join("-")
   percent = Percent.units(ceiling)

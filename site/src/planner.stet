@@ -83,7 +83,9 @@ task keep_address {
   write_address()
 }
 
-pub fn write_address() { link.write_address(@region.number, @placement, @aim_error, @ceiling, @left_out) }
+pub fn write_address() {
+  link.write_address(@region.number, @placement, @aim_error, @ceiling, @left_out)
+}
 
 pub fn open_region(number: RegionNumber) {
   lander = @placement.lander

@@ -19,7 +19,12 @@ pub view Finder() {
     </h2>
     <form on.submit={searching.begin()}>
       <Settings/>
-      <button id="search" class="primary" disabled={not searching.has_targets} aria-busy={searching.is_under_way}>
+      <button
+        id="search"
+        class="primary"
+        disabled={not searching.has_targets}
+        aria-busy={searching.is_under_way}
+      >
         <Icon name={icons.search}/>"Search the map"
       </button>
     </form>
@@ -37,11 +42,11 @@ fn summary() -> Text {
   match searching.progress {
     none => "The search tries the {planner.placement.lander.label} lander at every cell."
     some(:under_way(_)) => "Searching…"
-    some(:done(:found(ranked, _))) =>
-      "Found {ranked.size.with_noun("site that fits", "separate sites that fit")} {ceiling}, and the safest."
+    some(:done(:found(ranked, _))) => "Found {ranked.size.with_noun("site that fits", "separate sites that fit")} {ceiling}, and the safest."
     some(:done(:nothing_fits(some(lowest)))) =>
       "Nothing fits {ceiling}. The lowest ceiling that something would fit is {percent(lowest)}."
-    some(:done(:nothing_fits(none))) => "Nothing fits, and nothing would fit even {percent(max_ceiling)}."
+    some(:done(:nothing_fits(none))) =>
+      "Nothing fits, and nothing would fit even {percent(max_ceiling)}."
   }
 }
 
@@ -50,16 +55,26 @@ view NextStep() {
   match searching.progress {
     some(:under_way(done)) => {
       <progress aria-label="Search progress" max="100" value={done}></progress>
-      <button on.click={
-        searching.cancel()
-        Window.focus("search")
-      }>"Cancel"</button>
+      <button
+        on.click={
+          searching.cancel()
+          Window.focus("search")
+        }
+      >
+        "Cancel"
+      </button>
     }
-    some(:done(:nothing_fits(some(lowest)))) => <button on.click={
-      searching.begin_at(lowest)
-      Window.focus("search")
-    }>"Search again at {percent(lowest)}"</button>
-    some(:done(:found(_, _))) => <button on.click={pins.pin_all(searching.candidates.map(it => it.placement))}>
+    some(:done(:nothing_fits(some(lowest)))) => <button
+      on.click={
+        searching.begin_at(lowest)
+        Window.focus("search")
+      }
+    >
+      "Search again at {percent(lowest)}"
+    </button>
+    some(:done(:found(_, _))) => <button
+      on.click={pins.pin_all(searching.candidates.map(it => it.placement))}
+    >
       <Icon name={icons.map_pin}/>"Pin all"
     </button>
     else => {}

@@ -10,7 +10,14 @@ import ../rules/score { Score }
 import ../rules/sweep { Brief, Progress, advance, start }
 import ../world/region { Science }
 
-data Question { region: Int, lander: Lander, ticked: List<Science>, error: AimError, ceiling: Ceiling }
+data Question {
+  region: Int,
+  lander: Lander,
+  ticked: List<Science>,
+  error: AimError,
+  ceiling: Ceiling,
+}
+
 data Search { question: Question, progress: Progress }
 
 live question = Question {
@@ -24,7 +31,13 @@ live question = Question {
 var search: Search? = none
 
 pub live has_targets = not @question.ticked.is_empty()
-pub live progress = if @search is some(last) and last.question == @question { some(last.progress) } else { none }
+
+pub live progress = if @search is some(last) and last.question == @question {
+  some(last.progress)
+} else {
+  none
+}
+
 pub live is_under_way = @progress is some(:under_way(_))
 
 pub data Candidate { key name: Text, placement: Placement, score: Score, off_aim: PerMille }
@@ -33,14 +46,20 @@ pub const safest_name = "Safest"
 const letters: List<Text> = ["A", "B", "C", "D", "E"]
 
 pub live candidates: List<Candidate> = match @progress {
-  some(:done(:found(ranked, safest))) =>
-    List.filled_by(ranked.size, at => candidate(letters[at], ranked[at].placement))
-      + [candidate(safest_name, safest.placement)]
+  some(:done(:found(ranked, safest))) => List.filled_by(
+    ranked.size,
+    at => candidate(letters[at], ranked[at].placement),
+  ) + [candidate(safest_name, safest.placement)]
   else => []
 }
 
 fn candidate(name: Str, placement: Placement) -> Candidate {
-  Candidate { name, placement, score: planner.score_of(placement), off_aim: planner.off_aim_of(placement) }
+  Candidate {
+    name,
+    placement,
+    score: planner.score_of(placement),
+    off_aim: planner.off_aim_of(placement),
+  }
 }
 
 pub fn begin() {
@@ -63,6 +82,7 @@ task drop_old_search {
   if @search?.question != @question { cancel() }
 }
 
+const patience = 2s
 const rows_per_report = 40
 const turn_on_this_thread = 5ms
 
@@ -73,33 +93,44 @@ action run(asked: Question) {
   brief = Brief {
     terrain: planner.region.terrain,
     corridor: planner.region.corridor,
-    ticked: planner.region.targets.filter(it => asked.ticked.has(it.science)).map(it => it.distances),
+    ticked: planner.region.targets
+      .filter(it => asked.ticked.has(it.science))
+      .map(it => it.distances),
     lander: asked.lander,
     error: asked.error,
     ceiling: asked.ceiling,
   }
 
-  var kept = await worker.keep(() => start(brief))
-  if edit kept is some(helper) {
-    loop {
-      if report(asked, await helper.run((edit sweep) => advance(edit sweep, rows_per_report))) { return }
-    }
-  }
+  // A worker has to be fetched. Once the connection has dropped, that may fail, or never end.
+  await race(() => await search_in_a_worker(asked, brief), () => await wait_for_a_stall())
+  if @is_under_way { await search_on_this_thread(asked, brief) }
+}
 
-  // A worker has to be fetched, so there may be none once the connection has dropped. The page then
-  // does the work itself, in turns that leave most of each frame for dragging.
-  var sweep = start(brief)
-  loop {
-    await sleep(1ms)
-    began = Clock.monotonic()
-    while Clock.monotonic() - began < turn_on_this_thread {
-      if report(asked, advance(edit sweep, 1)) { return }
-    }
+fn search_in_a_worker(asked: Question, brief: Brief) {
+  var helper = await worker.keep(() => start(brief)) else return
+  while @is_under_way {
+    latest = await helper.run((edit sweep) => advance(edit sweep, rows_per_report))
+    @search = Search { question: asked, progress: latest }
   }
 }
 
-// Returns true once the search is over.
-fn report(asked: Question, progress: Progress) -> Bool {
-  @search = Search { question: asked, progress }
-  progress is :done(_)
+fn wait_for_a_stall() {
+  loop {
+    before = copy @progress
+    await sleep(patience)
+    if @progress == before { return }
+  }
+}
+
+// The turns are short, to leave most of each frame for dragging.
+fn search_on_this_thread(asked: Question, brief: Brief) {
+  var sweep = start(brief)
+  while @is_under_way {
+    began = Clock.monotonic()
+    while @is_under_way and Clock.monotonic() - began < turn_on_this_thread {
+      @search = Search { question: asked, progress: advance(edit sweep, 1) }
+    }
+
+    await sleep(1ms)
+  }
 }

@@ -5,7 +5,8 @@ import ../sites/pins
 import ./tags { Tag, arrange, half_height }
 
 pub view CandidateMarks() {
-  live arranged = arrange(searching.candidates.map(tag_for), pins.sites.map(site => site.placement.aim))
+  live arranged =
+    arrange(searching.candidates.map(tag_for), pins.sites.map(site => site.placement.aim))
 
   for at, candidate in searching.candidates {
     tag = @arranged[at]

@@ -6,7 +6,11 @@ import ../rules/score { Score }
 import ../words { percent }
 
 pub view FitNote(score: Score, off_aim: PerMille, is_brief: Bool = false) {
-  live ceiling = if is_brief { percent(planner.ceiling) } else { "the {percent(planner.ceiling)} ceiling" }
+  live ceiling = if is_brief {
+    percent(planner.ceiling)
+  } else {
+    "the {percent(planner.ceiling)} ceiling"
+  }
 
   match fit(score, off_aim, planner.ceiling) {
     :fits(exposure) => {

@@ -13,7 +13,9 @@ pub view RiskCard() {
       <output>{percent(planner.risk)}</output>
     </div>
     <p class="off-aim">
-      <span>"Off-aim risk "<small>"if the aim is up to {planner.aim_error.with_commas()} m out"</small></span>
+      <span>
+        "Off-aim risk "<small>"if the aim is up to {planner.aim_error.with_commas()} m out"</small>
+      </span>
       <strong>{percent(planner.off_aim)}</strong>
     </p>
     <div class="meter" aria-hidden="true">

@@ -33,7 +33,12 @@ pub live sites = List.filled_by(@pins_here.size, at => site_at(at)).sorted_by(si
 pub live current = @sites.first_where(site => site.placement == planner.placement)?.number
 
 fn site_at(at: Int) -> Site {
-  Site { number: @pins_here[at].number, placement: @placements[at], score: @scores[at], off_aim: @off_aim_risks[at] }
+  Site {
+    number: @pins_here[at].number,
+    placement: @placements[at],
+    score: @scores[at],
+    off_aim: @off_aim_risks[at],
+  }
 }
 
 // The safest of the sites that beat this one.
@@ -56,7 +61,10 @@ pub fn pin_all(wanted: [Placement]) {
   unpinned = wanted.filter(placement => not @placements.has(placement))
   match @board.change(it => it.add_all(region, unpinned)) {
     some(0) => toasts.show("They're all pinned already.", duration: 3s)
-    some(added) => toasts.show("Pinned {added.with_noun("site", "sites")} in the comparison below.", duration: 3s)
+    some(added) => toasts.show(
+      "Pinned {added.with_noun("site", "sites")} in the comparison below.",
+      duration: 3s,
+    )
     none => toasts.show(
       "There isn't room for them all, so none was pinned. A region holds {max_pins} pins.",
       kind: :warning,

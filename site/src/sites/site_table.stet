@@ -76,7 +76,9 @@ view Cell(site: Site, field: Str) {
     "reached" => <span class="site-reach">
       "{site.score.targets_reached()} of {site.score.drives.size}"
     </span>
-    "exposure" => <span class="site-fit"><FitNote score={site.score} off_aim={site.off_aim} is_brief={true}/></span>
+    "exposure" => <span class="site-fit">
+      <FitNote score={site.score} off_aim={site.off_aim} is_brief={true}/>
+    </span>
     "beaten_by" => match pins.beaten_by(site) {
       some(rival) => <span class="verdict muted">"Beaten by site {rival}"</span>
       none => <span class="verdict badge primary">"Unbeaten"</span>
