@@ -12,7 +12,11 @@ pub const max_aim_error = 1000
 pub type AimError = Int where 0 <= it <= max_aim_error and it % cell_meters == 0
 
 // A cell this many cells from the aim has its center within the error, or right on its edge.
-pub spec fn is_within(east: Int, south: Int, meters: Int) -> Bool {
+pub spec fn is_within(east: Int, south: Int, meters: AimError) -> Bool {
+  opaque
+
+  claim if result { 100 * east.abs() <= meters and 100 * south.abs() <= meters }
+
   100 * 100 * (east * east + south * south) <= meters * meters
 }
 
@@ -24,19 +28,28 @@ pub spec fn is_off_aim_risk(
   error: AimError,
   chance: Int,
 ) -> Bool {
-  (every east: Int {
+  is_a_risk_within(terrain, patches, aim, error, chance) and every east: Int {
     every south: Int {
       if is_within(east, south, error) {
         risk_at(terrain, patches, aim.x + east, aim.y + south) <= chance
       }
     }
-  })
-    and any east: Int {
-      any south: Int {
-        is_within(east, south, error)
-          and risk_at(terrain, patches, aim.x + east, aim.y + south) == chance
-      }
+  }
+}
+
+pub spec fn is_a_risk_within(
+  terrain: Terrain,
+  patches: [Patch],
+  aim: Spot,
+  error: AimError,
+  chance: Int,
+) -> Bool {
+  any east: Int {
+    any south: Int {
+      is_within(east, south, error)
+        and risk_at(terrain, patches, aim.x + east, aim.y + south) == chance
     }
+  }
 }
 
 pub fn off_aim_risk(hazards: Hazards, placement: Placement, error: AimError) -> PerMille {
@@ -109,12 +122,19 @@ pub fn RiskArea.off_aim_risk(self, aim: Spot, error: AimError) -> Int {
   claim is_off_aim_risk(@terrain, @patches, aim, error, result)
 
   reach = error / cell_meters
-  middle = aim.plus(-@corner.x, -@corner.y)
-  var highest = @risks.at(middle)
+  var highest = @risk_of(aim)
+  prove is_within(0, 0, error) and is_a_risk_within(@terrain, @patches, aim, error, highest)
   for south in -reach..reach + 1 {
+    invariant is_a_risk_within(@terrain, @patches, aim, error, highest)
+    invariant bounds_risks_before(@terrain, @patches, aim, error, highest, -reach, south)
+
     for east in -reach..reach + 1 {
+      invariant is_a_risk_within(@terrain, @patches, aim, error, highest)
+      invariant bounds_risks_before(@terrain, @patches, aim, error, highest, east, south)
+
+      prove is_within(east, south, error) == (east * east + south * south <= reach * reach)
       if east * east + south * south <= reach * reach {
-        highest = max(highest, @risks.at(middle.plus(east, south)))
+        highest = max(highest, @risk_of(aim.plus(east, south)))
       }
     }
   }
@@ -122,4 +142,27 @@ pub fn RiskArea.off_aim_risk(self, aim: Spot, error: AimError) -> Int {
   highest
 }
 
-pub fn RiskArea.risk_of(self, aim: Spot) -> Int { @risks.at(aim.plus(-@corner.x, -@corner.y)) }
+// No aim that's within the error, and that comes before this one in reading order, is riskier.
+spec fn bounds_risks_before(
+  terrain: Terrain,
+  patches: [Patch],
+  aim: Spot,
+  error: AimError,
+  chance: Int,
+  east: Int,
+  south: Int,
+) -> Bool {
+  every x: Int {
+    every y: Int {
+      if is_within(x, y, error) and (y < south or (y == south and x < east)) {
+        risk_at(terrain, patches, aim.x + x, aim.y + y) <= chance
+      }
+    }
+  }
+}
+
+pub fn RiskArea.risk_of(self, aim: Spot) -> Int {
+  claim result == risk_at(@terrain, @patches, aim.x, aim.y)
+
+  @risks.at(aim.plus(-@corner.x, -@corner.y))
+}

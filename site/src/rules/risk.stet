@@ -93,6 +93,8 @@ pub fn rounded_up(part: Int, whole: Int) -> Int {
 
 // The risk of an oval that's aimed at any cell, on the map or off it.
 pub spec fn risk_at(terrain: Terrain, patches: [Patch], x: Int, y: Int) -> Int {
+  opaque
+
   per_mille(hazard_weight(terrain, patches, x, y), patches.sum(it => Int(it.weight)))
 }
 
