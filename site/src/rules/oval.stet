@@ -15,7 +15,11 @@ pub type Heading = Int where 0 <= it <= 180
 
 // A cell under the oval, counted from the aim point. Its chance of being hit is its share of all
 // the weights.
-pub data Patch { east: Int, south: Int, weight: Weight }
+pub data Patch { east: Offset, south: Offset, weight: Weight }
+
+// No oval reaches more cells than this from its middle.
+pub const max_reach = 50
+pub type Offset = Int where -max_reach <= it <= max_reach
 
 // No cell under the oval has a weight of zero, so even a hazard at the very tip adds to the risk.
 pub type Weight = Int where 1 <= it <= 10_000

@@ -1,8 +1,8 @@
 // What sites are compared by.
-import ./driving { Distances }
+import ./driving { Distances, meters_from }
 import ./risk { PerMille, Touchdown, risk }
-import ./stranding { Goal, stranded }
-import ./typical { drive }
+import ./stranding { Goal, reaches_all, stranded }
+import ./typical { drive, has_one_median, is_typical }
 
 // `drives` has the typical drive in meters to each target that counts, or none for one that most
 // safe landings can't reach.
@@ -23,12 +23,57 @@ pub fn Score.new(under: [Touchdown], goals: [Goal]) -> Score {
 
 // The score that the panel gives these cells. `ticked` has the distances to each ticked target.
 pub fn score_for(under: [Touchdown], ticked: [Distances]) -> Score {
+  claim is_score(under, ticked, result)
+
   var goals = List<Goal>()
-  for distances in ticked {
+  for at, distances in ticked {
+    invariant goals.size == at and every i in 0..at {
+      identical(goals[i].distances, ticked[i])
+        and is_typical(under, ticked[i], goals[i].typical_drive)
+    }
+
     goals.push(Goal { distances, typical_drive: drive(under, distances).median() })
   }
 
-  Score(under, goals)
+  score = Score(under, goals)
+  prove every it in under {
+    reaches_all(it, goals) == is_served(it, ticked, score.drives)
+  }
+
+  score
+}
+
+// What a score means, however it's worked out.
+pub spec fn is_score(under: [Touchdown], ticked: [Distances], score: Score) -> Bool {
+  total = under.sum(it => Int(it.weight))
+  not_safe = under.sum(it => if it.ground != :safe { Int(it.weight) } else { 0 })
+  lost = under.sum(it => {
+    if it.ground == :safe and not is_served(it, ticked, score.drives) { Int(it.weight) } else { 0 }
+  })
+
+  (score.risk - 1) * total < 1000 * not_safe <= score.risk * total
+    and score.drives.size == ticked.size
+    and (every i in 0..ticked.size { is_typical(under, ticked[i], score.drives[i]) })
+    and (score.stranded is none) == (every meters in score.drives { meters is none })
+    and if score.stranded is some(chance) { (chance - 1) * total < 1000 * lost <= chance * total }
+}
+
+// There's a route from this cell to each target that has a typical drive.
+pub spec fn is_served(touchdown: Touchdown, ticked: [Distances], drives: [Int?]) -> Bool {
+  every i in 0..min(ticked.size, drives.size) {
+    drives[i] is none or meters_from(ticked[i], touchdown.spot) is not none
+  }
+}
+
+pub proof fn has_one_score(under: [Touchdown], ticked: [Distances], a: Score, b: Score) {
+  require is_score(under, ticked, a) and is_score(under, ticked, b)
+  claim a == b
+
+  prove every i in 0..ticked.size { a.drives[i] == b.drives[i] } by {
+    has_one_median(under, ticked[i], a.drives[i], b.drives[i])
+  }
+
+  prove a.drives == b.drives
 }
 
 pub fn Score.targets_reached(self) -> Int {

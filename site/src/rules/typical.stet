@@ -54,6 +54,24 @@ pub spec fn is_percentile(
     and (meters == 0 or 100 * safe_weight_within(under, distances, meters - 1) < wanted)
 }
 
+// This is the median drive, or none if under half of the safe landings have a route.
+pub spec fn is_typical(under: [Touchdown], distances: Distances, median: Int?) -> Bool {
+  safe = under.sum(it => if it.ground == :safe { Int(it.weight) } else { 0 })
+  routed = safe_weight_within(under, distances, Int.max_value())
+  if routed == 0 or 2 * routed < safe { return median is none }
+  median is some(meters) and meters >= 0 and is_percentile(under, distances, 50, meters)
+}
+
+pub proof fn has_one_median(under: [Touchdown], distances: Distances, a: Int?, b: Int?) {
+  require is_typical(under, distances, a) and is_typical(under, distances, b)
+  claim a == b
+
+  if a is some(x) and b is some(y) and x != y {
+    prove safe_weight_within(under, distances, min(x, y))
+      <= safe_weight_within(under, distances, max(x, y) - 1)
+  }
+}
+
 // A landing that has no route counts as the longest drive of all. Leaving those out would make a
 // site look better for each landing that it strands.
 pub fn drive(under: [Touchdown], distances: Distances) -> Drive {
@@ -68,6 +86,8 @@ pub fn drive(under: [Touchdown], distances: Distances) -> Drive {
     2 * safe_weight_within(under, distances, spread.median) >= safe
       and (spread.median == 0 or 2 * safe_weight_within(under, distances, spread.median - 1) < safe)
   }
+
+  claim is_typical(under, distances, result.median())
 
   // The range runs from a tenth of the landings to nine tenths, if that many have a route.
   claim if result is :typical(spread) { is_percentile(under, distances, 10, spread.short) }
