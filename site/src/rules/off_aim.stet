@@ -108,11 +108,14 @@ pub fn RiskArea.new(
   corner: Spot,
   columns: Size,
 ) -> RiskArea {
+  claim identical(result.terrain, hazards.terrain) and result.patches == patches
+
   RiskArea { terrain: hazards.terrain, patches, corner, columns }
 }
 
 pub fn RiskArea.add_row(edit self, hazards: Hazards) {
   proved require identical(hazards.terrain, @terrain)
+  claim identical(@terrain, old @terrain) and @patches == old @patches
 
   @risks.rows.push(hazards.risks_along(@patches, @corner.plus(0, @risks.rows.size), @columns))
 }

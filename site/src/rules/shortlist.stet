@@ -12,6 +12,15 @@ const separation_meters = 2000
 pub data Prospect { placement: Placement, reached: Int, drive: Int, exposure: Size }
 
 pub fn Prospect.of(placement: Placement, score: Score, off_aim: PerMille) -> Prospect? {
+  claim (result is none)
+    == (score.stranded is none or every meters in score.drives { meters is none })
+  claim if result is some(it) {
+    it.placement == placement
+      and it.reached == score.drives.count(meters => meters is not none)
+      and score.drive() == it.drive
+      and score.stranded == it.exposure - off_aim
+  }
+
   Prospect {
     placement,
     reached: score.targets_reached(),

@@ -72,6 +72,7 @@ test "a search gives what trying each placement in turn does, and its progress o
         expect outcome == plain_search(brief) and shown > 95
         expect (outcome is :found(_, _)) == (error == 0)
         expect (outcome == :nothing_fits(none)) == (error == 1000)
+        if outcome is :found(_, safest) { expect prospect_at(brief, safest.placement) == safest }
         return
       }
     }
