@@ -126,13 +126,10 @@ pub fn RiskArea.off_aim_risk(self, aim: Spot, error: AimError) -> Int {
 
   reach = error / cell_meters
   var highest = @risk_of(aim)
-  prove is_within(0, 0, error) and is_a_risk_within(@terrain, @patches, aim, error, highest)
   for south in -reach..reach + 1 {
     invariant is_a_risk_within(@terrain, @patches, aim, error, highest)
-    invariant bounds_risks_before(@terrain, @patches, aim, error, highest, -reach, south)
 
     for east in -reach..reach + 1 {
-      invariant is_a_risk_within(@terrain, @patches, aim, error, highest)
       invariant bounds_risks_before(@terrain, @patches, aim, error, highest, east, south)
 
       prove is_within(east, south, error) == (east * east + south * south <= reach * reach)

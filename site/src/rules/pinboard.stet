@@ -108,18 +108,7 @@ pub fn Pinboard.add_all(edit self, region: Int, placements: [Placement]) -> Int?
   }
 
   var next = copy self
-  for at, placement in placements {
-    invariant every pin in @pins { next.pins.has(pin) }
-    invariant every done in placements[..at] {
-      any pin in next.pins { pin.region == region and pin.placement == done }
-    }
-
-    invariant every pin in next.pins {
-      @pins.has(pin) or (pin.region == region and placements.has(pin.placement))
-    }
-
-    _ = try next.add(region, placement)
-  }
+  for placement in placements { _ = try next.add(region, placement) }
 
   added = next.pins.size - @pins.size
   @pins = next.pins

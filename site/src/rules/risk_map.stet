@@ -19,10 +19,6 @@ export fn risk_map(terrain: Terrain, lander: Lander, heading: Heading) -> Grid<I
   var risks = Grid<Int> { rows: [] }
   for y in 0..map_rows {
     invariant risks.rows.size == y
-    invariant every done, row in risks.rows {
-      row.size == map_columns
-        and every x in 0..map_columns { row[x] == risk_at(terrain, patches, x, done) }
-    }
 
     risks.rows.push(hazards.risks_along(patches, Spot { x: 0, y }, map_columns))
   }

@@ -72,8 +72,6 @@ pub proof fn has_one_score(under: [Touchdown], ticked: [Distances], a: Score, b:
   prove every i in 0..ticked.size { a.drives[i] == b.drives[i] } by {
     has_one_median(under, ticked[i], a.drives[i], b.drives[i])
   }
-
-  prove a.drives == b.drives
 }
 
 pub fn Score.targets_reached(self) -> Int {

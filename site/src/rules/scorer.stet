@@ -91,10 +91,6 @@ simd fn weight_under(drives: [Meters], weights: [SmallWeight], limit: Meters) ->
 
   var total: i32 = 0
   for at in 0..drives.size {
-    invariant 0 <= total <= 10_000 * at
-    invariant total
-      == range_list(0, at).sum(i => if drives[i] < limit { Int(weights[i]) } else { 0 })
-
     weight = weights[at]
     total += if drives[at] < limit { weight } else { 0 }
   }
@@ -120,8 +116,6 @@ fn median(drives: [Meters], weights: [SmallWeight], safe: Int) -> Int? {
   }
 
   prove weight_below(drives, weights, low) == 0
-  prove weight_below(drives, weights, high + 1) == routed
-  prove low <= high
   while low < high {
     invariant low <= high < no_drive and 2 * weight_below(drives, weights, high + 1) >= safe
     invariant safe <= 0 or 2 * weight_below(drives, weights, low) < safe

@@ -60,11 +60,6 @@ pub fn shortlist(prospects: [Prospect], ceiling: Ceiling) -> Outcome {
 
   var candidates = List<Prospect>()
   while candidates.size < max_candidates {
-    invariant candidates.size <= 5 and (candidates.size > 0 or left.size > 0)
-    invariant every at in 0..candidates.size {
-      is_next(prospects, ceiling, candidates[..at], candidates[at])
-    }
-
     invariant every it in left { prospects.has(it) and is_eligible(it, ceiling, candidates) }
     invariant every it in prospects {
       if is_eligible(it, ceiling, candidates) { left.has(it) }

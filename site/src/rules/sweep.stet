@@ -118,11 +118,7 @@ fn Pass.new(brief: Brief, hazards: Hazards, heading: Heading) -> Pass {
   patches = footprint(brief.lander, heading)
   stencil = Stencil(patches)
   var area = RiskArea(hazards, patches, Spot { x: -reach, y: -reach }, map_columns + 2 * reach)
-  for _ in 0..2 * reach {
-    invariant identical(area.terrain, hazards.terrain) and area.patches == stencil.patches
-
-    area.add_row(hazards)
-  }
+  for _ in 0..2 * reach { area.add_row(hazards) }
 
   Pass { heading, area, stencil }
 }

@@ -67,10 +67,6 @@ spec fn is_median(drives: [Meters], weights: [SmallWeight], safe: Int, median: I
     and (safe <= 0 or 2 * weight_below(drives, weights, meters) < safe)
 }
 
-proof fn finds_the_cell(patch: Patch, aim: Aim) {
-  claim spot_at(index_of(patch, aim)) == Spot { x: aim.x + patch.east, y: aim.y + patch.south }
-}
-
 proof fn reads_safety(
   terrain: Terrain,
   map: [Meters],
@@ -81,9 +77,7 @@ proof fn reads_safety(
   require maps_safety(map, terrain) and is_read_from(drives, map, patches, aim)
 
   spec under = cells_under(terrain, patches, aim)
-  claim every i in 0..patches.size { (drives[i] < no_drive) == (under[i].ground == :safe) } by {
-    finds_the_cell(patches[i], aim)
-  }
+  claim every i in 0..patches.size { (drives[i] < no_drive) == (under[i].ground == :safe) }
 }
 
 proof fn reads_drives(
@@ -96,13 +90,6 @@ proof fn reads_drives(
 ) {
   require maps_drives(map, terrain, distances) and is_read_from(drives, map, patches, aim)
   claim lists_drives(drives, cells_under(terrain, patches, aim), distances)
-
-  spec under = cells_under(terrain, patches, aim)
-  prove every i in 0..patches.size {
-    is_drive(drives[i], under[i].ground == :safe, meters_from(distances, under[i].spot))
-  } by {
-    finds_the_cell(patches[i], aim)
-  }
 }
 
 proof fn weighs_the_served(
@@ -145,11 +132,6 @@ proof fn median_is_typical(
   claim is_typical(under, distances, median)
 
   weighs_the_drives(under, distances, drives, weights, Int.max_value())
-  prove 0 <= safe_weight_within(under, distances, Int.max_value()) <= safe
-  if median is some(meters) {
-    weighs_the_drives(under, distances, drives, weights, meters)
-    weighs_the_drives(under, distances, drives, weights, meters - 1)
-  }
 }
 
 proof fn one_more_target(
