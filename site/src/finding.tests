@@ -206,6 +206,27 @@ test "on a phone, the candidates fit the page, and no tag covers another or a pi
   }
 }
 
+test "a press on Cancel that comes just too late pins nothing" {
+  set_time_limit(120s)
+  tab = open_tab("/?lander=precision")
+  tab.resize(each(360, 1280), 800)
+  tab.click("Search the map")
+  cancel = tab.bounding_box("Cancel")
+  finish_search(tab)
+  expect not tab.bounding_box("Pin all").overlaps(cancel)
+}
+
+test "two tabs that search at once, and then each pin all, pin each site once" {
+  set_time_limit(120s)
+  (one, other) = (open_tab("/"), open_tab("/"))
+  one.click("Search the map")
+  search(other)
+  one.click("Pin all")
+  other.click("Pin all")
+  expect listed(one) == first_six and listed(other) == first_six
+  expect one.count(css(".site-name")) == 6 and other.count(css(".site-name")) == 6
+}
+
 test "the guide says which headings are tried" {
   tab = open_tab("/")
   tab.click("How it works")

@@ -27,6 +27,19 @@ pub view Finder() {
       >
         <Icon name={icons.search}/>"Search the map"
       </button>
+
+      // A search may end just as this is pressed, so it keeps clear of where Pin all will be.
+      if searching.is_under_way {
+        <button
+          type="button"
+          on.click={
+            searching.cancel()
+            Window.focus("search")
+          }
+        >
+          "Cancel"
+        </button>
+      }
     </form>
     <div class="search-state">
       <p role="status">{summary()}</p>
@@ -50,20 +63,9 @@ fn summary() -> Text {
   }
 }
 
-// A button that goes once it's pressed hands the focus back.
 view NextStep() {
   match searching.progress {
-    some(:under_way(done)) => {
-      <progress aria-label="Search progress" max="100" value={done}></progress>
-      <button
-        on.click={
-          searching.cancel()
-          Window.focus("search")
-        }
-      >
-        "Cancel"
-      </button>
-    }
+    some(:under_way(done)) => <progress aria-label="Search progress" max="100" value={done}></progress>
     some(:done(:nothing_fits(some(lowest)))) => <button
       on.click={
         searching.begin_at(lowest)
