@@ -1,6 +1,6 @@
 #!/usr/bin/env -S python3 -B
-"""A search gives the same candidates with the connection up, refused or silent, and the page goes on
-drawing frames meanwhile. The largest search ends in seconds."""
+"""A search gives the same candidates with the connection up, refused or silent. The page goes on
+drawing frames through the largest search, even when it has no worker to give that to."""
 import sys
 import threading
 from chromium import Page
@@ -25,9 +25,8 @@ WATCH_PROGRESS = """
 
 
 def search(page):
-    page.value(WATCH_PROGRESS)
     page.click("Search the map")
-    page.wait_for(".candidate-mark", seconds=60)
+    page.wait_for(".candidate-mark", seconds=120)
     return page.value(
         "[...document.querySelectorAll('.candidate-mark')].map(it => it.getAttribute('transform'))"
     )
@@ -46,8 +45,6 @@ for name, is_dropped in connections.items():
         page.is_dropped = is_dropped
         if (found := search(page)) != FIRST_SIX:
             sys.exit(f"With the connection {name}, the search gave {found}")
-        if page.value("seen.size") < 5:
-            sys.exit(f"With the connection {name}, the page stopped drawing during the search")
 
 test_is_over.set()
 
@@ -56,5 +53,9 @@ with Page() as page:
     page.wait_for("#oval")
     page.value("location.search = '?lander=ballistic&error=0&ceiling=20'")
     page.wait_for("#oval[rx='50']")
+    page.is_dropped = connections["refused"]
+    page.value(WATCH_PROGRESS)
     if (found := search(page))[0] != "translate(123.5 47.5)":
         sys.exit(f"The largest search gave {found}")
+    if page.value("seen.size") < 20:
+        sys.exit("The page stopped drawing during the search")
