@@ -92,6 +92,11 @@ The brief left these open.
   it with no Undo.
 - Two pins that were edited by hand aren't merged if the corridor turns them into the same placement.
   Both are listed, with the right figures.
+- On a desktop, a search of region 1 takes under a second with the starting settings, and about 3 s
+  with the largest oval and ceiling. With the connection dropped there may be no worker. The page then
+  searches between frames, which takes two or three times as long, and far longer in a hidden tab.
+- A drag can't start on a candidate's tag, unless the oval is on that candidate. On a small map, the
+  tags of candidates that are close together may touch.
 - A reload within 0.2 s of a change may lose that change.
 
 ## The rules, and what's proved
@@ -106,6 +111,8 @@ every call that returns. That the page never panics is only tested.
 | Every cell under the oval is counted in exactly one class. | Each cell under the oval is listed once, with its own class and the weight for its place in the oval, and no other cell is. The classes' counts add up to the cells. Their chances add up to 100%, and the hazards' to the risk. | The two tables that the claims share with the code: that the oval points along its heading, and that the weights follow the bell curve. Every lander is tried on every heading. |
 | The same placement always gives the same risk. | The risk is a function of the terrain and the placement alone. The Risk map works out, for every cell, the same risk as the panel does for aiming there. | That the page shows the same figures after other moves, a reload, a link or a pin. That it asks for the Risk map of the current region, lander and heading, and colors it rightly. That a later version gives today's figures (see below). |
 | A stranded figure of 0.0% hides no stranded landing. | The figure is the chance that's described above, rounded up. It's zero just when every safe cell under the oval has a route to each target in reach, and "None" just when no target is in reach. | That the page works it out for the ticked targets, each with its own distances and typical drive, and that the panel and the table show it. |
+| The off-aim risk is never below the risk. | It's the highest risk of any aim within the error, on the map or off it. So it's never below the risk, equals it with no error, and never falls as the error grows. A site fits just when it has a stranded figure, and that plus its off-aim risk is at most the ceiling. | That the page works it out for the current region and settings, that the panel and the table show it, and that the address keeps the settings. |
+| A search misses nothing that it tries. | Each candidate is a tried placement that fits, and is ranked by the figures that the panel's rules give there. No tried placement that fits ranks before A, or before a later candidate while it's 2 km from the earlier ones, or before Safest in its order. There are fewer than five only if no other qualifies. "Nothing fits" means that none does, and the ceiling that's offered is the lowest that one would. | That a search ends. That the page searches with the current region, lander, ticks and settings, clears the candidates when those change, and lists and marks them rightly. |
 | The oval only turns within the allowed directions. | A plan's heading is always in its corridor. An allowed heading is kept as it was asked for, and any other goes to the corridor's nearer side. A handle gives the allowed heading that lies closest to its bearing. | That the page makes its plan, and each saved pin's, from the region's corridor. That a handle's bearing is the pointer's. |
 
 These are proved too:
@@ -123,17 +130,20 @@ These are proved too:
 - No two saved pins in a region share a number or a placement. Pinning or removing one changes no
   other, and a pin is refused only if it's new and the region is full. That Undo loses no pin, and
   that a damaged pin costs no other and is reported, are only tested.
+- *Pin all* either pins every site that it's given or changes nothing, and it loses no pin and adds no
+  other. Their order, and that it only refuses when there isn't room, are only tested.
 - *Find safer ground* keeps the lander and the corridor. Each step is checked, as it's taken, to
   lower the risk. It finds no step only where no turn of a degree and no move of a cell is safer. It
   doesn't look for the safest site on the map.
 
 Nothing is proved about what's drawn. Page tests read back the figures, lists and drawings, and
-compare the risk and the medians with a plain model in floats (site/src/model.tests). They try
-every short two-finger gesture that starts on the ground, to see that a pan or a pinch never aims.
-They also check that a zoomed view follows the aim through drawn runs of moves, and where the toasts
-are in 52 sizes of window. The scripts in test/ need Python. They open the built site in Chromium, to
-see that it works once the connection has dropped, that a drag ends even if its release is lost, and
-that lines and labels are sharp as the map zooms. That dragging is smooth was only measured by hand.
+compare the risk and the medians with a plain model in floats (site/src/model.tests). They try every
+short two-finger gesture that starts on the ground, to see that a pan or a pinch never aims. They
+also check that a zoomed view follows the aim through drawn runs of moves, and where the toasts are
+in 52 sizes of window. The scripts in test/ need Python. They open the built site in Chromium, to see
+that it draws and searches once the connection has dropped, that a drag ends even if its release is
+lost, and that lines and labels are sharp as the map zooms. That dragging is smooth, during a search
+too, was only measured by hand.
 
 **Pins and links rely on a region's number always giving the same terrain.** Tests hold ten of the
 9,999 regions, and every oval's weights, to recorded digests, and some links and pins to recorded
@@ -145,10 +155,10 @@ after any change to world/, also run slow/every_region.stet, which holds all 9,9
 
 | In site/src/ | |
 |-|-|
-| rules/ | The rules, with no vars or views |
+| rules/ | The rules, with no vars or views. The search of the map is sweep.stet, which runs as Wasm |
 | world/ | Invents a region and paints its relief, as Wasm |
 | planner.stet | The page's state, from which every figure is derived |
-| map/, panel/, sites/ | The map, the figures beside it, and the pinned sites |
+| map/, panel/, finder/, sites/ | The map, the figures beside it, the search, and the pinned sites |
 
 It uses Stet's look, icons, zoomable, data_table, dialog, toasts and shortcuts. These were left:
 
