@@ -9,6 +9,14 @@ and it has only been tried in Chromium.
     stet test
     stet prove
 
+## An open question
+
+**Should unsurveyed ground end a clearance?** The ticket for the clearance lists only steep slopes,
+craters, boulder fields and slopes. But the line says "Safe for…", and SPEC.md says that unsurveyed
+ground is never counted as safe. So where unsurveyed ground, or the ground off the map, is nearer than
+all four, it ends the clearance and is named: `?x=0&y=15` reads "Safe for 100 m around the aim, then
+Unsurveyed". That's about 8% of region 1's cells. Everywhere else the answer is the ticket's.
+
 ## Using it
 
 - **Aim** by dragging the oval or clicking the ground. **Turn** it by its arrows or the slider.
@@ -38,6 +46,13 @@ The brief left these open.
 - A cell's class is the first that fits: unsurveyed, steep (over 20°), crater, boulder field (over
   12% rock), slope (over 10°), safe. Everything off the map is unsurveyed.
 - The **risk** is the chance of any class but safe, rounded up to a tenth of a percent.
+- The **clearance** is the distance from the aim to the nearest cell that isn't safe, whether or not
+  it's under the oval. It's a straight line between the cells' centers, rounded down to 10 m. The panel
+  names that cell's class, or of several that are exactly as near, the class that it lists first. An
+  aim whose own cell isn't safe has no clearance.
+- The map draws the clearance on every layer, as a thin, solid circle in the Safe color, which takes no
+  clicks. Only the oval's current placement shows one. It depends on the region and the aim alone, and
+  plays no part in a fit, a verdict or the search.
 - The *Risk map* colors each cell by the risk of aiming there, with the current lander and heading.
 - The rover steps to any of the eight cells around it, but never touches steep or unsurveyed ground,
   even at a corner. Moving in eight directions makes a drive up to 8% longer than a straight line.
