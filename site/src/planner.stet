@@ -1,6 +1,7 @@
 // The page's state: the region, the oval's place in it, the targets that matter and the two
 // settings. Every figure is derived from those.
 import ./link
+import ./rules/clearance as clearances
 import ./rules/fit { Ceiling }
 import ./rules/grid { Spot }
 import ./rules/hazards { Hazards }
@@ -32,6 +33,7 @@ pub live risk = risks.risk(@under)
 pub live drives = drives_from(@under)
 pub live score = score_with(@under, @region.targets, @drives)
 pub live off_aim = off_aim_of(@placement)
+pub live clearance = clearances.clearance(@region.terrain, @placement.aim)
 
 live hazards = Hazards(@region.terrain)
 

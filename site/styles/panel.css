@@ -26,7 +26,7 @@ aside small { color: var(--muted-foreground) }
 .shares .chance { text-align: end; font-weight: 600 }
 .shares .absent { color: var(--muted-foreground) }
 .shares .absent .chance { font-weight: 400 }
-.whole { display: flex; justify-content: space-between }
+.whole, .clearance { display: flex; justify-content: space-between }
 
 .stranded, .drives { padding-top: 0.9rem; border-top: 1px solid var(--border) }
 .drives ul { display: grid; gap: 0.3rem }

@@ -1,5 +1,6 @@
 // The risk of the current placement, and what it's made of.
 import ../planner
+import ../rules/clearance { Clearance }
 import ../rules/risk { Share, breakdown }
 import ../rules/terrain { Ground, lander_slope_limit, rock_limit, rover_slope_limit }
 import ../words { name_of, percent, position }
@@ -34,11 +35,20 @@ pub view RiskCard() {
         </li>
       }
     </ul>
-    <p class="whole">
-      <small>"Aimed at {position(planner.placement.aim)}"</small>
-      <small class="cells">"{planner.under.size.with_noun("cell", "cells")} in all"</small>
-    </p>
+    <div>
+      <p class="whole">
+        <small>"Aimed at {position(planner.placement.aim)}"</small>
+        <small class="cells">"{planner.under.size.with_noun("cell", "cells")} in all"</small>
+      </p>
+      <p class="clearance"><small>{clearance_line(planner.clearance)}</small></p>
+    </div>
   </section>
+}
+
+fn clearance_line(clearance: Clearance) -> Text {
+  name = name_of(clearance.ended_by)
+  if clearance.meters == 0 { return "No clearance: aimed at {name}" }
+  "Safe for {clearance.meters.with_commas()} m around the aim, then {name}"
 }
 
 // Ground that's under the oval is never shown as having no chance.
