@@ -1,22 +1,40 @@
 // How far the page says that the safe ground runs around the aim.
 import test_tabs { BrowserTab, css, open_tab, wait }
-import ./steps { is_aimed_at, point_at_cell, search, set_ceiling, text_of }
+import ./model { figure }
+import ./steps { click_cell, drag_cells, is_aimed_at, point_at_cell, search, set_ceiling, text_of }
 
 with test_tabs
 
+const circle = css(".clearance-circle .line")
+
+// The panel says so, and the map has a circle of that radius around the aim.
 fn expect_safe_for(tab: BrowserTab, meters: Int, class_name: Str) {
   expect text_of(tab, ".clearance")
     == "Safe for {meters.with_commas()} m around the aim, then {class_name}"
+  expect tab.is_visible(circle)
+  expect figure(tab.attribute(circle, "r") else "").is_near(F64(meters) / 100.0, 1e-9)
+  expect tab.attribute(css(".clearance-circle"), "transform")
+    == tab.attribute(css(".oval"), "transform")
 }
 
 fn expect_no_clearance(tab: BrowserTab, class_name: Str) {
   expect text_of(tab, ".clearance") == "No clearance: aimed at {class_name}"
+  expect tab.count(css(".clearance-circle")) == 0
 }
 
 test "the first site has a steep slope and a crater as near, and its other figures are as before" {
   tab = open_tab("/")
   expect tab.is_visible("Safe for 500 m around the aim, then Steep slope")
   expect text_of(tab, "aside output") == "35.3%|7.8 km"
+}
+
+test "the circle is five cells in radius on each layer" {
+  set_time_limit(120s)
+  tab = open_tab("/")
+  for layer in ["Terrain", "Risk map", "Driving", "Hazards"] {
+    tab.click(layer)
+    expect_safe_for(tab, 500, "Steep slope")
+  }
 }
 
 test "the clearance follows the arrow keys" {
@@ -81,7 +99,7 @@ test "unsurveyed ground isn't called safe, on the map or off it" {
   expect_no_clearance(open_tab("/?x=16&y=128"), "Unsurveyed")
 }
 
-test "the clearance follows a drag before its release, and goes back with Escape" {
+test "a drag from the circle moves the clearance before its release, and Escape puts it back" {
   set_time_limit(120s)
   tab = open_tab("/")
   point_at_cell(tab, 151, 64)
@@ -91,6 +109,23 @@ test "the clearance follows a drag before its release, and goes back with Escape
   expect_safe_for(tab, 980, "Crater")
   tab.press("escape")
   expect_safe_for(tab, 500, "Steep slope")
+}
+
+test "the circle takes no click or drag from the ground or a pin that's under it" {
+  set_time_limit(120s)
+  start = "/?lander=precision&x=171&y=42&heading=98"
+
+  // The circle is outside the oval here, 15 cells north of the aim.
+  tab = open_tab(start)
+  drag_cells(tab, (171, 27), (150, 27))
+  expect is_aimed_at(tab, 171, 42)
+  click_cell(tab, 171, 27)
+  expect is_aimed_at(tab, 171, 27)
+  tab.click("Guided")
+  tab.click("Pin this site")
+  tab.visit(start)
+  click_cell(tab, 171, 27)
+  expect tab.is_visible("Pinned as site 1")
 }
 
 test "another region has its own clearance, after a reload too" {

@@ -57,6 +57,10 @@
 .oval .ring { stroke-width: calc(0.2px * var(--unit)); stroke-dasharray: 0.8 0.8; opacity: 0.8 }
 .oval .corridor { stroke-width: calc(1.5px * var(--unit)); stroke-linecap: round; opacity: 0.35 }
 
+/* The dark casing sets the circle off from the layers' own greens. */
+.clearance-circle { fill: none; stroke: var(--ground); stroke-width: calc(0.45px * var(--unit)); pointer-events: none }
+.clearance-circle .casing { stroke: #17110fb3; stroke-width: calc(0.9px * var(--unit)) }
+
 #oval { fill: transparent; stroke-width: calc(0.5px * var(--unit)); outline: none }
 #oval:focus-visible { stroke-width: calc(1px * var(--unit)) }
 #oval, .handle { cursor: grab }

@@ -8,7 +8,7 @@ import ./backdrop { Backdrop }
 import ./candidate_layer { CandidateMarks }
 import ./dragging
 import ./layers
-import ./oval_layer { CountedCells, Oval }
+import ./oval_layer { ClearanceCircle, CountedCells, Oval }
 import ./overlays { Overlay }
 import ./pin_layer { PinNumbers, PinnedOvals }
 import ./target_layer { Routes, Targets }
@@ -47,6 +47,7 @@ pub view MapFrame() {
           <CountedCells/>
           <Routes/>
           <PinnedOvals/>
+          <ClearanceCircle/>
           <Oval/>
           <Landings/>
           <Targets/>

@@ -1,5 +1,6 @@
-// The oval, the cells that are counted under it, and the handles that turn it.
+// The oval, the cells that are counted under it, its clearance, and the handles that turn it.
 import ../planner
+import ../rules/grid { cell_meters }
 import ../rules/oval { scale_holding }
 import ../rules/placement { Corridor }
 import ../rules/terrain { Ground }
@@ -19,6 +20,22 @@ pub view CountedCells() {
       />
     }
   </g>
+}
+
+pub view ClearanceCircle() {
+  live aim = planner.placement.aim
+  live radius = F64(planner.clearance.meters) / F64(cell_meters)
+
+  if planner.clearance.meters > 0 {
+    <g
+      class="clearance-circle ground-safe"
+      transform="translate({@aim.x}.5 {@aim.y}.5)"
+      aria-hidden="true"
+    >
+      <circle class="casing" r={@radius}/>
+      <circle class="line" r={@radius}/>
+    </g>
+  }
 }
 
 pub view Oval() {
