@@ -150,3 +150,9 @@ test "a phone shows the whole line, in one row" {
   expect not tab.overflows_horizontally(css(".clearance"))
   expect not tab.overflows_horizontally(css("html"))
 }
+
+test "the guide explains the clearance" {
+  tab = open_tab("/")
+  tab.click("How it works")
+  expect tab.is_visible("The clearance") and tab.has_text(css(".guide"), "rounded down to 10 m")
+}

@@ -2,6 +2,7 @@
 import widgets/dialog { Dialog }
 import widgets/shortcuts
 import ./keys
+import ./rules/clearance { step_meters }
 import ./rules/grid { cell_meters }
 import ./rules/sweep { heading_step }
 import ./rules/terrain { rover_slope_limit }
@@ -43,6 +44,15 @@ view Explanation() {
     "goes in one class, the first in the list that fits, and is weighted by its chance of being hit. "
     "The risk is the chance of any class but Safe, rounded up. Unsurveyed ground is never safe. "
     "The risk map tries an aim at every cell, with the current lander and heading."
+  </p>
+  <h3>"The clearance"</h3>
+  <p>
+    "The solid green circle shows how far the safe ground runs around the aim: to the nearest cell "
+    "that isn't Safe, under the oval or not. Unsurveyed ground ends it too, as does the map's edge. "
+    "It's measured in a straight line between the cells' centers, and rounded down to "
+    "{step_meters} m. The panel names that cell's class, or the first in the list if several are "
+    "exactly as near. An aim that isn't on safe ground has no clearance, and no circle. The clearance "
+    "plays no part in a fit, a verdict or the search."
   </p>
   <h3>"The drive"</h3>
   <p>

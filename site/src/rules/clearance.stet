@@ -2,7 +2,7 @@
 import ./grid { Spot, cell_meters }
 import ./terrain { Ground, Terrain }
 
-const step_meters = 10
+pub const step_meters = 10
 
 // `meters` is zero if the aim's own cell isn't safe.
 pub data Clearance { meters: Int, ended_by: Ground }
