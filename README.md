@@ -23,7 +23,8 @@ Unsurveyed". That's about 8% of region 1's cells. Everywhere else the answer is 
 - **Zoom** and pan the map. If anything but a drag moves the aim out of view, the view centers on it,
   as nearly as the map's edges allow, at the same zoom. Otherwise the view stays where you put it.
 - **Read** the risk, the stranded figure and the drives beside the map, and untick the targets that
-  don't matter to you.
+  don't matter to you. The green circle, and the line under "Aimed at", show how far the safe ground
+  runs around the aim.
 - **Look for a site** on the *Risk map* and *Driving* layers, or let *Find safer ground* slide the
   oval to a better spot nearby. *Fly 100 landings* scatters a random batch over it.
 - **Search the map** for up to five separate sites that fit a risk ceiling even off aim, and for the
@@ -127,6 +128,7 @@ every call that returns. That the page never panics is only tested.
 | The same placement always gives the same risk. | The risk is a function of the terrain and the placement alone. The Risk map works out, for every cell, the same risk as the panel does for aiming there. | That the page shows the same figures after other moves, a reload, a link or a pin. That it asks for the Risk map of the current region, lander and heading, and colors it rightly. That a later version gives today's figures (see below). |
 | A stranded figure of 0.0% hides no stranded landing. | The figure is the chance that's described above, rounded up. It's zero just when every safe cell under the oval has a route to each target in reach, and "None" just when no target is in reach. | That the page works it out for the ticked targets, each with its own distances and typical drive, and that the panel and the table show it. |
 | The off-aim risk is never below the risk. | It's the highest risk of any aim within the error, on the map or off it. So it's never below the risk, equals it with no error, and never falls as the error grows. A site fits just when it has a stranded figure, and that plus its off-aim risk is at most the ceiling. | That the page works it out for the current region and settings, that the panel and the table show it, and that the address keeps the settings. |
+| Nothing but safe ground is nearer to the aim than the clearance. | Every cell whose center is nearer is safe, so none is unsurveyed or off the map. The clearance is the distance to the nearest cell that isn't safe, rounded down to 10 m, and has that cell's class, or the first in order of those that are as near. It's zero just when the aim's own cell isn't safe. It's a function of the terrain and the aim alone. | That the page works it out for the current region and aim, that the panel lists the classes in that order, and that the line and the circle show it. |
 | A search misses nothing that it tries. | Each candidate is a tried placement that fits, and is ranked by the figures that the panel's rules give there. No tried placement that fits ranks before A, or before a later candidate while it's 2 km from the earlier ones, or before Safest in its order. There are fewer than five only if no other qualifies. "Nothing fits" means that none does, and the ceiling that's offered is the lowest that one would. | That a search ends. That the page searches with the current region, lander, ticks and settings, clears the candidates when those change, and lists and marks them rightly. |
 | The oval only turns within the allowed directions. | A plan's heading is always in its corridor. An allowed heading is kept as it was asked for, and any other goes to the corridor's nearer side. A handle gives the allowed heading that lies closest to its bearing. | That the page makes its plan, and each saved pin's, from the region's corridor. That a handle's bearing is the pointer's. |
 
