@@ -117,50 +117,58 @@ The brief left these open.
 
 ## The rules, and what's proved
 
-The claims are in site/src/rules/ and site/src/world/region.stet. They hold for any terrain, and for
-every call that returns. That the page never panics is only tested.
+The claims are in site/src/rules/ and site/src/world/region.stet. They hold for any terrain, whenever
+the code gives an answer. Three things are only tested, for every rule below:
 
-| Rule | Proved | Only tested |
+- That the page gives the rule the current region, placement, ticks and settings.
+- That the panel, the tables, the chart and the map show the rule's answer.
+- That the page never panics or hangs.
+
+| Rule | Proved | Also only tested |
 |-|-|-|
-| Unsurveyed ground is never counted as safe. | A cell is safe just when it has a reading that's within every limit, and rounding moves no measurement across a limit. The risk is at least the unsurveyed share of the weight, and is zero only if every cell under the oval is safe. | That the survey leaves its gaps without readings, and measures the right ground in the right way. That the map and the test landings never show it as safe. |
-| A target that's cut off is reported as unreachable. | A region has all five targets, each on ground that the rover can cross, and its distances are worked out to those, over its own terrain. If ground that the rover can't cross fences a target in, no cell outside has a distance to it. A cell that has a route always has a distance, and no route is shorter. A target is unreachable just when no safe cell under the oval has a distance. | That the panel and the map say so, and that the panel gives the right reason. |
-| Every cell under the oval is counted in exactly one class. | Each cell under the oval is listed once, with its own class and the weight for its place in the oval, and no other cell is. The classes' counts add up to the cells. Their chances add up to 100%, and the hazards' to the risk. | The two tables that the claims share with the code: that the oval points along its heading, and that the weights follow the bell curve. Every lander is tried on every heading. |
-| The same placement always gives the same risk. | The risk is a function of the terrain and the placement alone. The Risk map works out, for every cell, the same risk as the panel does for aiming there. | That the page shows the same figures after other moves, a reload, a link or a pin. That it asks for the Risk map of the current region, lander and heading, and colors it rightly. That a later version gives today's figures (see below). |
-| A stranded figure of 0.0% hides no stranded landing. | The figure is the chance that's described above, rounded up. It's zero just when every safe cell under the oval has a route to each target in reach, and "None" just when no target is in reach. | That the page works it out for the ticked targets, each with its own distances and typical drive, and that the panel and the table show it. |
-| The off-aim risk is never below the risk. | It's the highest risk of any aim within the error, on the map or off it. So it's never below the risk, equals it with no error, and never falls as the error grows. A site fits just when it has a stranded figure, and that plus its off-aim risk is at most the ceiling. | That the page works it out for the current region and settings, that the panel and the table show it, and that the address keeps the settings. |
-| Nothing but safe ground is nearer to the aim than the clearance. | Every cell whose center is nearer is safe, so none is unsurveyed or off the map. The clearance is the distance to the nearest cell that isn't safe, rounded down to 10 m, and has that cell's class, or the first in order of those that are as near. It's zero just when the aim's own cell isn't safe. It's a function of the terrain and the aim alone. | That the page works it out for the current region and aim, that the panel lists the classes in that order, and that the line and the circle show it. |
-| A search misses nothing that it tries. | Each candidate is a tried placement that fits, and is ranked by the figures that the panel's rules give there. No tried placement that fits ranks before A, or before a later candidate while it's 2 km from the earlier ones, or before Safest in its order. There are fewer than five only if no other qualifies. "Nothing fits" means that none does, and the ceiling that's offered is the lowest that one would. | That a search ends. That the page searches with the current region, lander, ticks and settings, clears the candidates when those change, and lists and marks them rightly. |
-| The oval only turns within the allowed directions. | A plan's heading is always in its corridor. An allowed heading is kept as it was asked for, and any other goes to the corridor's nearer side. A handle gives the allowed heading that lies closest to its bearing. | That the page makes its plan, and each saved pin's, from the region's corridor. That a handle's bearing is the pointer's. |
+| Unsurveyed ground is never counted as safe. | A cell is safe just when it was surveyed, isn't in a crater, and is within the slope and rock limits before any rounding. The risk includes the whole chance of unsurveyed ground, and is zero only if every cell under the oval is safe. | That the survey leaves its gaps unsurveyed, and measures the rest rightly. That no test landing on unsurveyed ground counts as safe. |
+| A target that's cut off is reported as unreachable. | A target is unreachable just when no safe cell under the oval has a route to it. No route crosses steep or unsurveyed ground, and no route that exists is missed. Every region has all five targets, each on ground that the rover can cross. | The reason that the panel gives. |
+| Every cell under the oval is counted in exactly one class. | Each is counted once, with its own class and weight, and no other cell is. The classes' counts add up to the cells. Their chances add up to 100%, and the hazards' to the risk. | That the oval points along its heading, and that the weights follow the bell curve. Every lander is tried on every heading. |
+| The same placement always gives the same risk. | The risk depends on the terrain and the placement alone. For every cell, the Risk map works out the same risk as the panel. | That a reload, a link or a pin brings back the same placement. That a later version gives today's figures (see below). |
+| A stranded figure of 0.0% means that every safe landing can drive to every ticked target in reach. | The figure is the chance that's described above, and is zero just then. It's "None" just when no ticked target is in reach. It doesn't count landings that are cut off from an unreachable or mostly unreachable target. | |
+| The off-aim risk is never below the risk. | It's the highest risk of any aim within the error, on the map or off it. It equals the risk when there's no error, and never falls as the error grows. A site fits just when it has a ticked target in reach, and its exposure is at most the ceiling. | That the address keeps the settings. |
+| Every cell whose center is nearer than the clearance is safe. | The clearance, and the class that ends it, are as described above. There's none just when the aim's own cell isn't safe. It depends on the terrain and the aim alone. It's measured between centers, so a hazard's edge can be up to about 70 m nearer. | That the panel lists the classes in the order that breaks a tie. |
+| A search misses nothing on the headings that it tries. | Each candidate fits, and is the best that qualifies in the ranking above, as is Safest in its own. There are fewer than five only if no other qualifies. "Nothing fits" and the ceiling that's offered are exact for those headings, but a site on a heading in between may still fit. | That old candidates are cleared. |
+| The oval only turns within the allowed directions. | An allowed heading is kept, and any other goes to the corridor's nearer side. A handle gives the allowed heading that's closest to the way it's pulled. | Working out that direction from the pointer. |
 
 These are proved too:
 
-- A route that's found is one that the rover may drive, and is as long as its first cell's distance.
-  It starts on a safe cell under the oval. That it's the nearest one to the aim is only tested.
-- A target's typical drive is the median that's described above. The range beside it runs from a
-  tenth of the safe landings to nine tenths. It's only missing if under nine tenths have a route. The
-  percent with a route is rounded down. The share that's cut off is rounded up, is under one percent
-  just when it says so, and is nothing just when every safe landing has a route.
-- One site beats another just when the rule above says so. No site beats one whose risk plus stranded
-  figure is lower, and wins never go round in a circle. A site is unbeaten just when no other beats
-  it, and otherwise the safest that does is named. That a site is scored on the ticked targets, and
-  which dots are dashed, are only tested.
-- No two saved pins in a region share a number or a placement. Pinning or removing one changes no
-  other, and a pin is refused only if it's new and the region is full. That Undo loses no pin, and
-  that a damaged pin costs no other and is reported, are only tested.
-- *Pin all* either pins every site that it's given or changes nothing, and it loses no pin and adds no
-  other. Their order, and that it only refuses when there isn't room, are only tested.
-- *Find safer ground* keeps the lander and the corridor. Each step is checked, as it's taken, to
-  lower the risk. It finds no step only where no turn of a degree and no move of a cell is safer. It
-  doesn't look for the safest site on the map.
+- **Routes.** A route is a shortest one that the rover may drive, from a safe cell under the oval to the
+  target. That it starts at the nearest such cell to the aim is only tested.
+- **Drives.** A target's typical drive is the median that's described above. The range beside it covers
+  the middle eight in ten safe landings, and is missing only if under nine in ten have a route. The
+  share with a route is rounded down. The share that's cut off is rounded up or given as "<1%", and is
+  missing only if no safe landing is cut off.
+- **Verdicts.** One site beats another just when the rule above says so, and wins never go round in a
+  circle. A site is unbeaten just when no other beats it, and otherwise the safest that does is named.
+  Which dots are dashed is only tested.
+- **The list of pins.** No two pins in a region share a number or a saved placement. Pinning or
+  removing one changes no other in the list, and a new pin is refused only if the region is full.
+  *Pin all* pins every site or none, and loses no pin and adds no other. The order that it pins in, and
+  that it refuses only when there isn't room, are only tested.
+- ***Find safer ground*** keeps the lander and the corridor. Each step is checked, as it's taken, to
+  lower the risk. It runs out of steps only where no turn of a degree and no move of a cell is safer.
+  It doesn't look for the safest site on the map.
 
-Nothing is proved about what's drawn. Page tests read back the figures, lists and drawings, and
-compare the risk and the medians with a plain model in floats (site/src/model.tests). They try every
-short two-finger gesture that starts on the ground, to see that a pan or a pinch never aims. They
-also check that a zoomed view follows the aim through drawn runs of moves, and where the toasts are
-in 52 sizes of window. The scripts in test/ need Python. They open the built site in Chromium, to see
-that it draws and searches once the connection has dropped, that a drag ends even if its release is
-lost, and that lines and labels are sharp as the map zooms. That dragging is smooth, during a search
-too, was only measured by hand.
+**Keeping pins isn't proved.** Saving them, Undo, and reading past a damaged pin are only tested. If two
+tabs save at the same instant, one's change can be lost. If the browser's storage is full or blocked,
+the page says that it couldn't save, and the new pin goes at the next reload.
+
+Page tests read back the figures, lists and drawings, and compare the risk and the medians with a
+plain model in floats (site/src/model.tests). They try every short two-finger gesture that starts on
+the ground, to see that a pan or a pinch never aims. They also check that a zoomed view follows the
+aim through random runs of moves, and where the toasts are in 52 sizes of window.
+
+The scripts in test/ need Python, and open the built site in Chromium. They check that a drag ends
+even if its release is lost, that lines and labels are sharp as the map zooms, and that the page draws
+and searches once the connection is refused. Only the search is tried with a connection that goes
+silent, where the Risk map can hang (see REVIEWS.md). That dragging is smooth, during a search too,
+was only measured by hand.
 
 **Pins and links rely on a region's number always giving the same terrain.** Tests hold ten of the
 9,999 regions, and every oval's weights, to recorded digests, and some links and pins to recorded
