@@ -68,3 +68,70 @@ Each of these follows README.md or a claim, but could hurt a user.
 4. **Should an unpinned placement survive a look at another region?** From `?x=136&y=39&heading=85`,
    *Next region* and then *Previous region* gives the starting placement, with no Undo. README.md lists
    this as a limit.
+
+## 2027-01-09, at 5f9ea06
+
+A second review of the same code, which looked where the one above didn't. It found no wrong figure and
+no lost pin. There are two more bugs, both in where the page scrolls. The three above weren't tried again.
+
+### What was tried
+
+All of it was on the built site, in headless Chromium. Touch was emulated.
+
+- All 9,999 regions, opened in the page. None panicked, and the ground, targets and corridors that it
+  drew match the digest in slow/every_region.stet.
+- What the map draws, in 15 regions. A separate model agreed with every cell of the Driving layer for
+  each target, and with 729 routes, including where each starts. At 192 aims, the Risk map's color and
+  the targets' labels agreed with the panel.
+- Sorting 20 pins by each column, both ways. 30,000 test landings on three placements, which came within
+  0.3 points of the risk.
+- The keyboard: Tab, F8, and the shortcuts in fields, in the guide and during a drag. *Find safer ground*
+  with a change of region or a drag, and its Undo. Coming Back after the saved pins had changed.
+- Taps, swipes and pinches, on phones held both ways, and swipes on tablets. A zoomed map, and
+  high-contrast colors.
+- A host that's slow, that drops only the Wasm, or that answers with an error or a login page. A tab
+  that's frozen during a search. The Risk map and the candidates came whenever they were asked for.
+- A long session of 360 regions, 95 searches and 120 turns of the Risk map, with no error. Each cancelled
+  search kept about 0.8 MB, which is too little to count as a bug. With 20 Ballistic pins and the largest
+  aim error, no frame of a drag took over 27 ms.
+
+### Bugs, worst first
+
+**1. On a phone held sideways, choosing a site hides the oval, and the page then won't scroll.**
+
+- *Input:* Open `/` at 844 by 390 with touch on. Tap *Search the map*, and then candidate E in the list.
+  Swipe up or down.
+- *Right answer:* The oval is in sight, and a swipe leads on to the figures or back to the list. The
+  search's ticket says that it "must all be usable by keyboard and on a phone".
+- *What it did:* The map is 547 px tall, and its southern part fills the screen. E's aim is about 70 px
+  above the top. A swipe on the map scrolls nothing, with one finger or two, so the risk, the list and the
+  oval are all out of reach. Only a swipe from the outer 2 px of the screen's side, or from the zoom
+  buttons, moved the page. Going to a pinned site ends on the same screen. It's the same at 932 by 430.
+  At 667 by 375 the page is stuck too, though E's aim is just in sight.
+
+**2. Tabbing to the oval on a zoomed map can scroll the whole map out of the window.**
+
+- *Input:* In a window 1,280 by 900, open `?x=230&y=150`, and search, which makes the page longer. Scroll
+  back to the top, press *Zoom in* twice, and then Shift+Tab, which goes to the oval. Press the left
+  arrow three times.
+- *Right answer:* The map stays in the window, and the first arrow brings the aim into view. *How it
+  works* says to tab to the oval, and README.md says that the view follows an aim that the keys move.
+- *What it did:* The page jumped down 761 px, leaving the map and the risk above the window. The arrows
+  moved the aim three cells, unseen, and the page stayed there. Without the search, `?x=200&y=140` jumps
+  390 px, which hides the risk and half of the map.
+
+### For the owner to decide
+
+1. **Should a verdict turn on a difference in drive that isn't shown?** Drives are compared in meters, but
+   shown to 0.1 km. Pin `?x=134&y=39&heading=85` and `?x=135&y=39&heading=85`. Every figure in the two rows
+   is the same, yet the second is "Beaten by site 1". Pin `?x=134&y=41&heading=85` in place of the second,
+   and it's "Unbeaten" at 1.3% against 0.8%, with both at 7.0 km. By the rule that the page gives, both
+   verdicts look wrong.
+2. **Should a pinch that touches the oval zoom the map?** If either finger lands on the oval, it drags the
+   oval, and nothing zooms. From `/` on a phone 390 px wide, spreading two fingers on it by 50 px each moved
+   the aim 3.3 km, with no Undo. The tests ask for this, but the oval is what people will want to zoom in on.
+3. **Should the chart keep its dots apart?** From `/`, search and *Pin all*. The oval's own 35.3% sets the
+   scale, so the six dots overlap, and site 2's number can't be read.
+4. **Should the color keys survive high-contrast mode?** With `forced-colors: active`, the map keeps its
+   colors, but the swatches for the ground classes and the Risk map go blank, so nothing says what a color
+   means.
