@@ -65,7 +65,11 @@ fn summary() -> Text {
 
 view NextStep() {
   match searching.progress {
-    some(:under_way(done)) => <progress aria-label="Search progress" max="100" value={done}></progress>
+    some(:under_way(done)) => <progress
+      aria-label="Search progress"
+      max="100"
+      value={done}
+    ></progress>
     some(:done(:nothing_fits(some(lowest)))) => <button
       on.click={
         searching.begin_at(lowest)
