@@ -1,4 +1,5 @@
 // What's in the window, and how the page scrolls.
+import random
 import test_tabs { BoundingBox, BrowserTab, css }
 import ./steps { aim_of, is_aimed_at, open_touch_tab, search, text_of }
 
@@ -29,6 +30,11 @@ fn is_aim_in_sight(tab: BrowserTab, window: BoundingBox) -> Bool {
 }
 
 fn scrolled(tab: BrowserTab) -> F64 { -tab.bounding_box(html).y }
+
+// Turns the wheel until the map's top is this far down the window, or the page ends.
+fn scroll_map_to(tab: BrowserTab, top: F64) {
+  tab.scroll_by(html, 0.0, tab.bounding_box(frame).y - top)
+}
 
 // Slides a finger down from a point of the window.
 fn swipe(tab: BrowserTab, x: F64, y: F64, down: F64) {
@@ -68,4 +74,98 @@ test "on a phone held sideways, a chosen site is in sight, and swipes lead to it
       expect is_aimed_at(tab, 166, 25) and text_of(tab, ".risk output") == "3.4%"
     }
   }
+}
+
+// Phones held both ways, split screens, tablets and short desktop windows. The layout changes at
+// 704 and 960 px.
+const windows: List<(Int, Int)> = [
+  (320, 568), (390, 844), (360, 320), (480, 320), (568, 320), (640, 480), (667, 375), (703, 540),
+  (844, 390), (932, 430), (959, 700), (960, 360), (1280, 400), (1280, 900),
+]
+
+// The strip 44 px across, along one of the window's sides, that's farthest from the map. It's given
+// as a point at its inner edge, where a finger is likeliest to be taken for one on the map.
+fn clearest_strip(window: BoundingBox, map: BoundingBox) -> (F64, F64) {
+  strips = [
+    (window.width - map.x - map.width, (window.width - 44.0, window.height / 2.0)),
+    (map.y, (44.0, 44.0)),
+    (window.height - map.y - map.height, (44.0, window.height - 44.0)),
+  ]
+
+  (strips.max_by(it => it.0.to_int_clamped()) else panic("there are three")).1
+}
+
+test "some strip 44 px across scrolls the page, in any window, wherever the map is and however zoomed" {
+  set_time_limit(240s)
+  zooms = each(0, 2)
+  tab = open_touch_tab()
+  tab.set_reduced_motion(true)
+  for _ in 0..zooms { tab.tap("Zoom in") }
+  for (width, height) in windows {
+    window = window_of(width, height)
+    tab.resize(width, height)
+
+    // The map is at the window's top, in its middle, and at its foot.
+    for share in [0.0, 0.5, 1.0] {
+      scroll_map_to(tab, share * (window.height - tab.bounding_box(frame).height))
+      (before, (x, y)) = (scrolled(tab), clearest_strip(window, tab.bounding_box(frame)))
+      swipe(tab, x, y, if before > 0.0 { 40.0 } else { -40.0 })
+      expect scrolled(tab) != before and is_aimed_at(tab, 146, 64)
+    }
+  }
+}
+
+const arrows: List<Text> = ["left", "right", "up", "down"]
+
+// Zooms and pans the map at random.
+fn wander(tab: BrowserTab, edit rng: random.Rng) {
+  tab.press_in(css(".zoomable-frame"), "0")
+  for _ in 0..rng.below(4) { tab.press("+") }
+  arrow = arrows[rng.below(4)]
+  for _ in 0..rng.below(8) { tab.press(arrow) }
+}
+
+test "going to a site shows its aim, in any window and from any view, even if the oval is there" {
+  set_time_limit(240s)
+  var rng = random.new(1)
+  tab = open_touch_tab()
+  tab.set_reduced_motion(true)
+  for (x, y) in [(239, 0), (0, 159)] {
+    tab.visit("/?lander=precision&x={x}&y={y}")
+    tab.press("p")
+  }
+
+  search(tab)
+  sites = ["site 1", "site 2", "candidate A", "candidate E"]
+  for (width, height) in windows {
+    tab.resize(width, height)
+    site = sites[rng.below(sites.size)]
+    for _ in 0..2 {
+      wander(tab, edit rng)
+      tab.press_in("Go to {site}", "enter")
+      expect is_aim_in_sight(tab, window_of(width, height))
+    }
+  }
+}
+
+test "going to a site by its mark on the map shows its aim, though that was outside the window" {
+  set_time_limit(120s)
+  tab = open_touch_tab()
+  tab.resize(844, 390)
+  tab.visit("/?region=2&x=30&y=140")
+  tab.press("p")
+  search(tab)
+  (mark, x, y) = each(
+    (".pinned .marker", 30, 140),
+    (".candidate-mark[transform='translate(190.5 132.5)'] rect", 190, 132),
+  )
+  tab.tap("Go to candidate A")
+  (box, window) = (tab.bounding_box(css(mark)), window_of(844, 390))
+
+  // Only the mark's top is in the window.
+  scroll_map_to(tab, 386.0 - (box.y - tab.bounding_box(frame).y))
+  expect tab.bounding_box(css(mark)).y > 385.0
+  tab.finger_down(html, box.x + box.width / 2.0, scrolled(tab) + 389.0)
+  tab.finger_up()
+  expect is_aimed_at(tab, x, y) and is_aim_in_sight(tab, window)
 }
