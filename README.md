@@ -20,8 +20,12 @@ Unsurveyed". That's about 8% of region 1's cells. Everywhere else the answer is 
 ## Using it
 
 - **Aim** by dragging the oval or clicking the ground. **Turn** it by its arrows or the slider.
-- **Zoom** and pan the map. If anything but a drag moves the aim out of view, the view centers on it,
-  as nearly as the map's edges allow, at the same zoom. Otherwise the view stays where you put it.
+- **Zoom** and pan the map. If anything but a drag moves the aim out of view, or you go to a site that's
+  out of view, the view centers on it, as nearly as the map's edges allow, at the same zoom. Otherwise
+  the view stays where you put it.
+- **Scroll** from beside, above or below the map, since a swipe on the map doesn't move the page. The
+  map is never taller than the window, and always leaves a strip at least 44 px across to swipe. Going
+  to a candidate or a pinned site scrolls its aim into the window.
 - **Read** the risk, the stranded figure and the drives beside the map, and untick the targets that
   don't matter to you. The green circle, and the line under "Aimed at", show how far the safe ground
   runs around the aim.

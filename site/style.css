@@ -67,7 +67,20 @@ main {
   gap: 1.5rem;
 }
 
-.chart { display: grid; gap: 0.7rem; align-content: start; min-width: 0 }
+/* The whole map fits in the window. A swipe on it doesn't scroll, so it leaves a strip free on each
+   side, or else above or below. A finger that's just outside the map or the slider is taken for one
+   on it, so the strip is wider than the 44 px that a swipe needs. */
+.chart {
+  --strip: 64px;
+  --with-strips-beside: calc(100vw - 2 * var(--strip));
+  --with-strips-above-and-below: calc((100svh - 2 * var(--strip)) * 1.5);
+  display: grid;
+  grid-template-columns: minmax(0, 1fr);
+  gap: 0.7rem;
+  align-content: start;
+  width: min(100%, (100svh - 1rem) * 1.5, max(var(--with-strips-beside), var(--with-strips-above-and-below)));
+  margin-inline: auto;
+}
 
 /* Toasts start below the masthead and the layers' buttons. On a phone the risk comes after the map,
    so a tall stack scrolls before it gets that far. The widget sets its own height inline. */

@@ -47,13 +47,13 @@ test "the view follows an oval that's moved by the keys, and then stays where it
   expect view_of(tab) == panned and not has_aim(tab, panned) and is_aimed_at(tab, 226, 64)
 }
 
-// Whatever `act` does, the view moves just when that takes the aim out of it, and then shows the
-// aim at the same zoom, with nothing beyond the map's edge.
-fn expect_followed(tab: BrowserTab, act: fn()) {
+// Whatever `act` does, the view moves just when that takes the aim out of it, or goes to a site
+// that's out of it. It then shows the aim at the same zoom, with nothing beyond the map's edge.
+fn expect_followed(tab: BrowserTab, act: fn(), goes_to_site: Bool = false) {
   (aim, before) = (aim_of(tab), view_of(tab))
   act()
   after = view_of(tab)
-  if aim_of(tab) == aim or has_aim(tab, before) {
+  if (aim_of(tab) == aim and not goes_to_site) or has_aim(tab, before) {
     expect after == before
   } else {
     expect has_aim(tab, after) and after.width == before.width
@@ -81,7 +81,7 @@ test "the view moves just when the aim leaves it, through drawn runs of moves an
       }
       :turn => expect_followed(tab, () => tab.press("e"))
       :change_lander => expect_followed(tab, () => tab.click("Precision"))
-      :go_to_pin => expect_followed(tab, () => tab.click("Go to site 1"))
+      :go_to_pin => expect_followed(tab, () => tab.click("Go to site 1"), goes_to_site: true)
       :visit_region => for label in ["Next region", "Previous region"] {
         expect_followed(tab, () => tab.press_in(label, "enter"))
       }

@@ -20,7 +20,8 @@ var left_out = link.linked_left_out()
 pub var aim_error: AimError = link.linked_aim_error() else 300
 pub var ceiling: Ceiling = link.linked_ceiling() else 50
 
-// How many times anything but a drag has moved the aim. The map's view follows those moves.
+// How many times a site has been chosen, or anything but a drag has moved the aim. The map's view
+// follows each of those.
 pub var jumps = 0
 
 // A plan keeps to its own corridor, so that has to be the region's.
@@ -98,6 +99,12 @@ pub fn open_region(number: RegionNumber) {
 pub fn place(wanted: Placement) {
   if wanted.aim != @chosen.aim { @jumps += 1 }
   @chosen = wanted
+}
+
+// This is a jump even if the oval is there already, since the view may have been panned away.
+pub fn go_to(site: Placement) {
+  @jumps += 1
+  @chosen = site
 }
 
 pub fn aim_at(spot: Spot) { place(@plan.aimed_at(spot).placement) }

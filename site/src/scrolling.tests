@@ -49,7 +49,8 @@ fn swipe_to(tab: BrowserTab, window: BoundingBox, target: Str) {
   for _ in 0..20 {
     box = tab.bounding_box(target)
     if holds(window, box) { break }
-    swipe(tab, window.width - 44.0, window.height / 2.0, if box.y < 0.0 { 150.0 } else { -150.0 })
+    (y, down) = if box.y < 0.0 { (40.0, 300.0) } else { (340.0, -300.0) }
+    swipe(tab, window.width - 44.0, y, down)
   }
 
   expect holds(window, tab.bounding_box(target))

@@ -1,9 +1,16 @@
 /* Lengths inside the map's SVG are in cells. */
 .map-frame {
+  position: relative;
   container-type: inline-size;
   overflow: hidden;
   border-radius: var(--radius);
   user-select: none;
+}
+
+#aim-band {
+  position: absolute;
+  inset: max(0px, var(--aim) - 2rem) 0 max(0px, 100% - var(--aim) - 2rem);
+  pointer-events: none;
 }
 
 .map {

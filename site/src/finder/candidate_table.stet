@@ -49,8 +49,8 @@ view CandidateName(candidate: Candidate) {
     aria-label="Go to candidate {candidate.name}"
     aria-current={planner.placement == candidate.placement}
     on.click={
-      planner.place(candidate.placement)
-      Window.scroll_into_view("board")
+      planner.go_to(candidate.placement)
+      Window.scroll_into_view("map-frame")
     }
   >
     <span class="tag">{candidate.name}</span>

@@ -27,7 +27,10 @@ pub view CandidateMarks() {
           rx="0.5"
           role="presentation"
           on.pointerdown={event.stop_propagation()}
-          on.click={planner.place(candidate.placement)}
+          on.click={
+            planner.go_to(candidate.placement)
+            Window.scroll_into_view("aim-band")
+          }
         />
         <text x={tag.east} y={tag.south + 1.1}>{candidate.name}</text>
       </g>

@@ -25,6 +25,7 @@ pub view MapFrame() {
   // The frame takes the pointer over while it pans, so only an element round it hears every
   // move and release.
   <div
+    id="map-frame"
     class="map-frame"
     on.pointermove={dragging.watch_tap(event)}
     on.pointerup={dragging.release(event)}
@@ -57,7 +58,16 @@ pub view MapFrame() {
         </svg>
       </div>
     </Zoomable>
+    <AimBand zoom={showing(@zoom, planner.placement.aim)}/>
   </div>
+}
+
+// An unseen band across the frame, level with the aim, for the page to scroll to. Nothing inside the
+// picture would do, since that may be far outside the frame until the view has followed the aim.
+view AimBand(zoom: Zoom) {
+  live down = Point.middle_of(planner.placement.aim).y / F64(map_rows)
+
+  <div id="aim-band" style.--aim="{50.0 + 100.0 * (@down - zoom.y) * zoom.scale}%"></div>
 }
 
 // An aim that's right on the frame's edge is out of view, whichever way the floats round.

@@ -19,7 +19,10 @@ pub view PinnedOvals() {
         r="2.95"
         role="presentation"
         on.pointerdown={event.stop_propagation()}
-        on.click={planner.place(site.placement)}
+        on.click={
+          planner.go_to(site.placement)
+          Window.scroll_into_view("aim-band")
+        }
       />
     </g>
   }

@@ -99,8 +99,8 @@ view SiteName(site: Site) {
     aria-label="Go to site {site.number}"
     aria-current={pins.current == site.number}
     on.click={
-      planner.place(site.placement)
-      Window.scroll_into_view("board")
+      planner.go_to(site.placement)
+      Window.scroll_into_view("map-frame")
     }
   >
     <span class="pin-number">"{site.number}"</span>
