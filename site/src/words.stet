@@ -1,5 +1,5 @@
 // How the page names things, and writes its figures.
-import ./rules/grid { Spot, cell_meters }
+import ./rules/grid { Spot, cell_meters, tenths_of_km }
 import ./rules/terrain { Ground }
 
 pub table name_of(ground: Ground) -> Str {
@@ -18,7 +18,7 @@ pub type Percent = Decimal(1)
 
 pub fn percent(per_mille: Int) -> Text { "{tenths(per_mille)}%" }
 
-pub fn km_figure(meters: Int) -> Text { tenths((meters + 50) / 100) }
+pub fn km_figure(meters: Int) -> Text { tenths(tenths_of_km(meters)) }
 
 pub fn km(meters: Int) -> Text { "{km_figure(meters)} km" }
 

@@ -62,8 +62,9 @@ pub view MapFrame() {
   </div>
 }
 
-// An unseen band across the frame, level with the aim, for the page to scroll to. Nothing inside the
-// picture would do, since that may be far outside the frame until the view has followed the aim.
+// An unseen band across the frame, level with the aim, for the page to scroll to. Nothing inside
+// the picture would do, since that may be far outside the frame until the view has followed the
+// aim.
 view AimBand(zoom: Zoom) {
   live down = Point.middle_of(planner.placement.aim).y / F64(map_rows)
 

@@ -2,6 +2,13 @@
 
 pub const cell_meters = 100
 
+// A distance as it's shown.
+pub fn tenths_of_km(meters: Int) -> Int {
+  claim 100 * result - 50 <= meters < 100 * result + 50
+
+  (meters + 50).floor_div(100)
+}
+
 // A cell's place, counted east and south from the north-west corner. It may be off the map.
 pub data Spot { x: Int, y: Int }
 

@@ -1,5 +1,6 @@
 // What sites are compared by.
 import ./driving { Distances, meters_from }
+import ./grid { tenths_of_km }
 import ./risk { PerMille, Touchdown, risk }
 import ./stranding { Goal, reaches_all, stranded }
 import ./typical { drive, has_one_median, is_typical }
@@ -92,6 +93,9 @@ pub fn Score.drive(self) -> Int? {
   if reached == 0 { none } else { @drives.sum(meters => meters else 0) / reached }
 }
 
+// That drive as it's shown, in tenths of a km.
+pub fn Score.shown_drive(self) -> Int? { tenths_of_km(try @drive()) }
+
 // The risk plus the stranded figure, each as it's shown.
 fn Score.loss(self) -> Int? { @risk + try @stranded }
 
@@ -106,7 +110,10 @@ pub fn Score.beats(self, other: Score) -> Bool {
     @stranded is some(ours) and @risk + ours <= other.risk + theirs
   }
 
-  claim if result and other.drive() is some(theirs) { @drive() is some(ours) and ours <= theirs }
+  claim if result and other.shown_drive() is some(theirs) {
+    @shown_drive() is some(ours) and ours <= theirs
+  }
+
   claim if result {
     every i in 0..other.drives.size { other.drives[i] is none or @drives.get(i) is some(some(_)) }
   }
@@ -134,7 +141,7 @@ pub spec fn loses_less(site: Score, other: Score) -> Bool {
 
 // A site that reaches nothing has the longest drive.
 pub spec fn is_nearer(site: Score, other: Score) -> Bool {
-  site.drive() is some(ours) and (if other.drive() is some(theirs) { ours < theirs })
+  site.shown_drive() is some(ours) and (if other.shown_drive() is some(theirs) { ours < theirs })
 }
 
 // The site reaches some target that the other doesn't.
@@ -150,7 +157,24 @@ pub proof fn wins_go_one_way(a: Score, b: Score, c: Score) {
   claim if a.beats(b) and b.beats(c) { a.beats(c) }
 }
 
-// The position of the safest site that beats this one. Of two as safe, it's the nearer.
+// They show the same figures, and reach the same targets.
+pub spec fn look_alike(a: Score, b: Score) -> Bool {
+  a.risk == b.risk
+    and a.stranded == b.stranded
+    and a.shown_drive() == b.shown_drive()
+    and not reaches_more(a, b)
+    and not reaches_more(b, a)
+}
+
+// No verdict turns on anything that isn't shown, whether of the site itself or of a rival.
+pub proof fn verdicts_go_by_what_is_shown(sites: [Score], alike: [Score], a: Score, b: Score) {
+  require look_alike(a, b)
+  require sites.size == alike.size and every i in 0..sites.size { look_alike(sites[i], alike[i]) }
+  claim a.beaten_by(sites) == b.beaten_by(alike)
+}
+
+// The position of the safest site that beats this one. Of two as safe, it's the one that's shown as
+// nearer, or else the first.
 pub fn Score.beaten_by(self, sites: [Score]) -> Int? {
   claim (result is none) == every site in sites { not site.beats(self) }
   claim if result is some(at) {
