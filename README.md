@@ -72,7 +72,8 @@ The brief left these open.
 - One site **beats** another if it's no riskier, its risk plus its stranded figure is no higher, its
   drive is no longer, it reaches every ticked target that the other does, and it's better in one of
   those four ways. The two figures are added as they're shown. "None" is worse than any sum, and ties
-  with itself.
+  with itself. Drives are compared as they're shown too, to 0.1 km, though the search ranks them in
+  meters. A verdict names the safest site that wins, then the one shown as nearest, then the first.
 - On the chart, a dot or the ring is dashed if it reaches fewer ticked targets than another there.
 - A saved pin whose heading is outside the corridor is shown and scored at the corridor's nearer side.
 - A saved pin that can't be read, or that has the number or the placement of an earlier one in its
@@ -149,8 +150,9 @@ These are proved too:
   share with a route is rounded down. The share that's cut off is rounded up or given as "<1%", and is
   missing only if no safe landing is cut off.
 - **Verdicts.** One site beats another just when the rule above says so, and wins never go round in a
-  circle. A site is unbeaten just when no other beats it, and otherwise the safest that does is named.
-  Which dots are dashed is only tested.
+  circle. A site is unbeaten just when no other beats it, and otherwise the winner that's described above
+  is named. Two sites that show the same risk, stranded figure and drive, and reach the same ticked
+  targets, get the same verdict. Which dots are dashed is only tested.
 - **The list of pins.** No two pins in a region share a number or a saved placement. Pinning or
   removing one changes no other in the list, and a new pin is refused only if the region is full.
   *Pin all* pins every site or none, and loses no pin and adds no other. The order that it pins in, and

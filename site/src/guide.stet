@@ -87,6 +87,7 @@ view Explanation() {
   <p>
     "One site beats another if it's no riskier, its risk plus stranded is no higher, its drive is no "
     "longer, it reaches every ticked target that the other does, and it's better in one of those "
-    "ways. The two figures are added as they're shown, and None is worse than any sum."
+    "ways. The two figures are added as they're shown, and None is worse than any sum. Drives are "
+    "compared as they're shown too, to 0.1 km, though the search ranks them in meters."
   </p>
 }

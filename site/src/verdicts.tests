@@ -45,3 +45,12 @@ test "drives that are under 10 m apart differ if they're shown differently" {
   pin_at(tab, 136, 41)
   expect rows(tab) == ["1|1.0%|7.1 km|Unbeaten", "2|1.3%|7.0 km|Unbeaten"]
 }
+
+test "the guide says how drives are compared" {
+  tab = open_tab("/")
+  tab.click("How it works")
+  expect tab.has_text(
+    css(".guide"),
+    "as they're shown too, to 0.1 km, though the search ranks them",
+  )
+}

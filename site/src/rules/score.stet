@@ -171,6 +171,8 @@ pub proof fn verdicts_go_by_what_is_shown(sites: [Score], alike: [Score], a: Sco
   require look_alike(a, b)
   require sites.size == alike.size and every i in 0..sites.size { look_alike(sites[i], alike[i]) }
   claim a.beaten_by(sites) == b.beaten_by(alike)
+
+  prove every i in 0..sites.size { sites[i].beats(a) == alike[i].beats(b) }
 }
 
 // The position of the safest site that beats this one. Of two as safe, it's the one that's shown as
@@ -178,13 +180,18 @@ pub proof fn verdicts_go_by_what_is_shown(sites: [Score], alike: [Score], a: Sco
 pub fn Score.beaten_by(self, sites: [Score]) -> Int? {
   claim (result is none) == every site in sites { not site.beats(self) }
   claim if result is some(at) {
-    0 <= at < sites.size and sites[at].beats(self) and every site in sites {
-      if site.beats(self) { sites[at].risk <= site.risk }
+    0 <= at < sites.size and sites[at].beats(self) and every i in 0..sites.size {
+      if sites[i].beats(self) {
+        sites[at].risk <= sites[i].risk
+          and if sites[at].risk == sites[i].risk {
+            is_nearer(sites[at], sites[i]) or (not is_nearer(sites[i], sites[at]) and at <= i)
+          }
+      }
     }
   }
 
   rivals = List.filled_by(sites.size, at => at).filter(at => sites[at].beats(self))
-  rivals.min_by(at => (sites[at].risk, sites[at].drive() else Int.max_value()))
+  rivals.min_by(at => (sites[at].risk, sites[at].shown_drive() else Int.max_value()))
 }
 
 fn Score.is_as_good_as(self, other: Score) -> Bool {
@@ -194,7 +201,9 @@ fn Score.is_as_good_as(self, other: Score) -> Bool {
     if theirs is not none and @drives.get(i) is not some(some(_)) { return false }
   }
 
-  @risk <= other.risk and is_at_most(@loss(), other.loss()) and is_at_most(@drive(), other.drive())
+  @risk <= other.risk
+    and is_at_most(@loss(), other.loss())
+    and is_at_most(@shown_drive(), other.shown_drive())
 }
 
 // None is more than any number.

@@ -9,7 +9,7 @@ test "the typical drive is the mean for the targets in reach" {
 
 test "a site wins by being better in one way and no worse in any" {
   expect site(10, [500]).beats(site(11, [500]))
-  expect site(10, [499]).beats(site(10, [500]))
+  expect site(10, [449]).beats(site(10, [450]))
   expect site(10, [500, 500]).beats(site(10, [500, none]))
   expect site(10, [500]).beats(site(10, [none]))
   expect site(10, []).beats(site(11, []))
@@ -18,6 +18,11 @@ test "a site wins by being better in one way and no worse in any" {
 test "a tie or a trade-off has no winner" {
   (a, b) = each((site(10, [500]), site(10, [500])), (site(10, [900]), site(20, [500])))
   expect not a.beats(b) and not b.beats(a)
+}
+
+test "drives that are shown alike tie, though they're 99 m apart" {
+  expect not site(10, [450]).beats(site(10, [549]))
+  expect site(10, [549]).beats(site(11, [450]))
 }
 
 test "losing a far target doesn't make a site the better one" {
@@ -30,8 +35,9 @@ test "a site that reaches nothing beats no site that reaches something, however 
 
 test "the rival that's named is the safest, then the nearest, then the first" {
   beaten = site(50, [900])
-  expect beaten.beaten_by([site(40, [100]), site(30, [800]), site(10, [901])]) == 1
+  expect beaten.beaten_by([site(40, [100]), site(30, [800]), site(10, [950])]) == 1
   expect beaten.beaten_by([site(30, [800]), beaten, site(30, [700]), site(30, [700])]) == 2
+  expect beaten.beaten_by([site(30, [749]), site(30, [650])]) == 0
   expect beaten.beaten_by([beaten]) is none and beaten.beaten_by([]) is none
 }
 
