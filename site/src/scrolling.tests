@@ -1,6 +1,6 @@
 // What's in the window, and how the page scrolls.
 import random
-import test_tabs { BoundingBox, BrowserTab, css }
+import test_tabs { BoundingBox, BrowserTab, css, open_tab }
 import ./steps { aim_of, is_aimed_at, open_touch_tab, search, text_of }
 
 with test_tabs
@@ -169,4 +169,21 @@ test "going to a site by its mark on the map shows its aim, though that was outs
   tab.finger_down(html, box.x + box.width / 2.0, scrolled(tab) + 389.0)
   tab.finger_up()
   expect is_aimed_at(tab, x, y) and is_aim_in_sight(tab, window)
+}
+
+test "tabbing to an oval that's out of view doesn't scroll, and an arrow key then shows its aim" {
+  set_time_limit(120s)
+  (x, y, is_searched) = each((230, 150, true), (200, 140, false))
+  window = window_of(1280, 900)
+  tab = open_tab("/?x={x}&y={y}")
+  tab.set_reduced_motion(true)
+  tab.resize(1280, 900)
+  if is_searched { search(tab) }
+  scroll_map_to(tab, 900.0)
+  for _ in 0..2 { tab.click("Zoom in") }
+  tab.press("shift+tab")
+  expect tab.is_focused(css("#oval")) and scrolled(tab) == 0.0
+  tab.press("left")
+  expect is_aimed_at(tab, x - 1, y) and is_aim_in_sight(tab, window)
+  expect holds(window, tab.bounding_box(css(".risk output")))
 }
