@@ -187,3 +187,60 @@ test "tabbing to an oval that's out of view doesn't scroll, and an arrow key the
   expect is_aimed_at(tab, x - 1, y) and is_aim_in_sight(tab, window)
   expect holds(window, tab.bounding_box(css(".risk output")))
 }
+
+// These are on the map's corners and sides, and the oval is larger than a view at full zoom.
+const far_aims: List<(Int, Int)> = [(1, 1), (238, 158), (1, 158), (120, 1), (120, 80)]
+
+test "tabbing to the oval, from either side and any view, never scrolls a map that's all in sight" {
+  set_time_limit(240s)
+  var rng = random.new(2)
+  tab = open_tab("/")
+  tab.set_reduced_motion(true)
+  for (x, y) in far_aims {
+    tab.visit("/?lander=ballistic&x={x}&y={y}")
+    for (width, height) in [(320, 568), (844, 390), (1280, 600)] {
+      tab.resize(width, height)
+      wander(tab, edit rng)
+      for (neighbor, key) in [(css(".zoomable-frame"), "tab"), (Text("Zoom in"), "shift+tab")] {
+        tab.focus(neighbor)
+        scroll_map_to(tab, 1.0 + rng.float() * (F64(height - 2) - tab.bounding_box(frame).height))
+        before = tab.bounding_box(css("#board"))
+        expect holds(window_of(width, height), tab.bounding_box(frame))
+        tab.press(key)
+        expect tab.is_focused(css("#oval")) and tab.bounding_box(css("#board")) == before
+      }
+    }
+  }
+}
+
+test "an arrow key leaves the aim in sight, wherever the page and the view were" {
+  set_time_limit(240s)
+  var rng = random.new(3)
+  tab = open_tab("/")
+  tab.set_reduced_motion(true)
+  for (x, y) in far_aims {
+    tab.visit("/?x={x}&y={y}")
+    for (width, height) in [(320, 568), (844, 390), (1280, 600)] {
+      window = window_of(width, height)
+      tab.resize(width, height)
+      wander(tab, edit rng)
+      tab.focus(css("#oval"))
+      for top in [-600.0, -150.0, 600.0] {
+        scroll_map_to(tab, top)
+        (before, key) = (aim_of(tab), ["", "shift+"][rng.below(2)] + arrows[rng.below(4)])
+        tab.press(key)
+        expect aim_of(tab) == before or is_aim_in_sight(tab, window)
+      }
+    }
+  }
+}
+
+test "an arrow key doesn't scroll the page while the aim is well inside the window" {
+  set_time_limit(120s)
+  tab = open_tab("/?y=120")
+  tab.focus(css("#oval"))
+  scroll_map_to(tab, -150.0)
+  before = scrolled(tab)
+  tab.press("up")
+  expect is_aimed_at(tab, 146, 119) and scrolled(tab) == before and tab.bounding_box(frame).y < 0.0
+}
