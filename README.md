@@ -25,7 +25,8 @@ Unsurveyed". That's about 8% of region 1's cells. Everywhere else the answer is 
   the view stays where you put it.
 - **Scroll** from beside, above or below the map, since a swipe on the map doesn't move the page. The
   map is never taller than the window, and always leaves a strip at least 44 px across to swipe. Going
-  to a candidate or a pinned site scrolls its aim into the window.
+  to a candidate or a pinned site scrolls the aim into the window, and so does moving it by an arrow
+  key. Tabbing to the oval scrolls only as far as shows the whole map, and leaves the view alone.
 - **Read** the risk, the stranded figure and the drives beside the map, and untick the targets that
   don't matter to you. The green circle, and the line under "Aimed at", show how far the safe ground
   runs around the aim.

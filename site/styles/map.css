@@ -70,6 +70,11 @@
 
 #oval { fill: transparent; stroke-width: calc(0.5px * var(--unit)); outline: none }
 #oval:focus-visible { stroke-width: calc(1px * var(--unit)) }
+
+/* Tabbing to the oval scrolls the page to it, though it may be far outside a zoomed map's frame. With
+   a margin that covers the frame from anywhere, the browser scrolls just as far as shows the frame. */
+#oval:focus-visible { scroll-margin: 100000px }
+
 #oval, .handle { cursor: grab }
 .dragging :is(#board, #oval, .handle) { cursor: grabbing }
 

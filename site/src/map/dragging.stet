@@ -126,4 +126,5 @@ pub fn press_key(event: KeyEvent) {
   event.prevent_default()
   cells = if event.shift { 10 } else { 1 }
   planner.aim_at(planner.placement.aim.plus(east * cells, south * cells))
+  Window.scroll_into_view("aim-band")
 }
