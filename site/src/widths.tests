@@ -26,3 +26,45 @@ test "a narrow phone shows the whole of each chance, before a search and after P
   tab.click("Pin all")
   expect not tab.overflows_horizontally(css("html"))
 }
+
+// None of these may hold anything wider than itself, which would spill out or be cut off. The table
+// sets its Remove buttons out into its margin, where they're whole.
+const boxes = css(
+  "html, .page > header, aside, .guide, :is(.layer-bar, .approach, aside, .guide) *, "
+    + ".data-table, td:not(.table-actions)"
+)
+
+// The layout changes at 704, 768 and 960 px, and a short window narrows the map's column.
+const windows: List<(Int, Int)> = [
+  (320, 568), (340, 740), (360, 320), (375, 667), (414, 896), (480, 320), (568, 320), (703, 900),
+  (704, 900), (767, 900), (768, 1024), (844, 390), (959, 700), (960, 700), (1280, 900),
+]
+
+fn expect_to_fit(tab: BrowserTab) {
+  for (width, height) in windows {
+    tab.resize(width, height)
+    expect not tab.overflows_horizontally(boxes)
+  }
+}
+
+test "nothing is wider than its place, from 320 px up, with the longest figures and on each screen" {
+  set_time_limit(240s)
+  tab = open_window("/", 320, each(true, false))
+  for (address, longest) in [
+    ("/?region=24&lander=precision&x=0&y=35&heading=62", "100.0%"),
+    ("/?region=23&x=90&y=40&heading=80", "Mostly unreachable"),
+    ("/?region=23&lander=ballistic&x=164&y=100&error=1000&ceiling=20", "1,000 m"),
+  ] {
+    tab.visit(address)
+    tab.press("p")
+    expect tab.has_text(css("aside"), longest)
+    expect_to_fit(tab)
+  }
+
+  search(tab)
+  tab.click("Pin all")
+  for label in ["Risk map", "Driving", "How it works"] {
+    tab.click(label)
+    expect_to_fit(tab)
+  }
+}
