@@ -169,7 +169,7 @@ the page says that it couldn't save, and the new pin goes at the next reload.
 Page tests read back the figures, lists and drawings, and compare the risk and the medians with a
 plain model in floats (site/src/model.tests). They try every short two-finger gesture that starts on
 the ground, to see that a pan or a pinch never aims. They also check that a zoomed view follows the
-aim through random runs of moves, and where the toasts are in 52 sizes of window.
+aim through random runs of moves, and where the toasts are in 56 sizes of window.
 
 The scripts in test/ need Python, and open the built site in Chromium. They check that a drag ends
 even if its release is lost, that lines and labels are sharp as the map zooms, and that the page draws

@@ -106,9 +106,11 @@ main {
 
 @media (width < 44rem) {
   .page > header { gap: 0 }
+  h1 { flex: 1 }
   .tools span { display: none }
   .region { order: 1; flex-basis: 100%; justify-content: space-between }
   .guide-columns { grid-template-columns: 1fr }
   .chart .segmented, .chart .segmented button { flex: 1 1 auto }
   .chart .segmented { width: 100% }
+  .chart .segmented button { padding-inline: 0.25rem }
 }

@@ -198,7 +198,7 @@ test "tabbing to the oval, from either side and any view, never scrolls a map th
   tab.set_reduced_motion(true)
   for (x, y) in far_aims {
     tab.visit("/?lander=ballistic&x={x}&y={y}")
-    for (width, height) in [(390, 844), (844, 390), (1280, 600)] {
+    for (width, height) in [(320, 568), (844, 390), (1280, 600)] {
       tab.resize(width, height)
       wander(tab, edit rng)
       for (neighbor, key) in [(css(".zoomable-frame"), "tab"), (Text("Zoom in"), "shift+tab")] {

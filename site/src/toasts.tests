@@ -25,7 +25,7 @@ test "no toast covers the masthead or the risk, in any window, however many ther
   for _ in 0..count { tab.press("p") }
 
   // The layout changes at 704 and 960 px.
-  for width in [360, 400, 480, 600, 703, 704, 800, 959, 960, 1000, 1120, 1280, 1440] {
+  for width in [320, 360, 400, 480, 600, 703, 704, 800, 959, 960, 1000, 1120, 1280, 1440] {
     for height in [360, 640, 800, 1100] {
       tab.resize(width, height)
       expect tab.count(css(".toast")) == count

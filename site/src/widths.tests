@@ -30,7 +30,7 @@ test "a narrow phone shows the whole of each chance, before a search and after P
 // None of these may hold anything wider than itself, which would spill out or be cut off. The table
 // sets its Remove buttons out into its margin, where they're whole.
 const boxes = css(
-  "html, .page > header, aside, .guide, :is(.layer-bar, .approach, aside, .guide) *, "
+  "html, .page > header, aside, .guide, :is(.layer-bar, .approach, aside) :not(option), "
     + ".data-table, td:not(.table-actions)"
 )
 

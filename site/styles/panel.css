@@ -26,7 +26,8 @@ aside small { color: var(--muted-foreground) }
 .shares .chance { text-align: end; font-weight: 600 }
 .shares .absent { color: var(--muted-foreground) }
 .shares .absent .chance { font-weight: 400 }
-.whole, .clearance { display: flex; justify-content: space-between }
+.whole, .clearance { display: flex; flex-wrap: wrap; justify-content: space-between; column-gap: 0.75rem }
+:is(.off-aim, .shares) small { white-space: nowrap }
 
 .stranded, .drives { padding-top: 0.9rem; border-top: 1px solid var(--border) }
 .drives ul { display: grid; gap: 0.3rem }
@@ -43,8 +44,9 @@ aside small { color: var(--muted-foreground) }
 .bar .range { height: 6px; opacity: 0.4 }
 .bar .median { width: 3px; height: 11px; margin-left: -1.5px }
 
-.actions { display: grid; grid-template-columns: 1fr 1fr; gap: 0.5rem }
-.actions :is(.primary, .outcome) { grid-column: 1 / -1 }
+.actions { display: flex; flex-wrap: wrap; gap: 0.5rem }
+.actions button { flex: 1 }
+.actions :is(.primary, .outcome) { flex-basis: 100% }
 .actions .primary:disabled { background: none; box-shadow: inset 0 0 0 1px var(--pin); color: var(--pin); opacity: 1 }
 .outcome { color: var(--muted-foreground); font-size: 0.9rem; line-height: 1.35 }
 .outcome strong { color: var(--foreground) }
