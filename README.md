@@ -86,6 +86,9 @@ The brief left these open.
 - The **aim error** is 0 to 1,000 m in steps of 100, and starts at 300. The **ceiling** is 0.0% to
   20.0% in tenths, and starts at 5.0%. Both are kept across regions. A link's value that's unreadable
   or not allowed gives the starting value.
+- A typed ceiling may have trailing zeros, any script's digits, and a point or the reader's own decimal
+  mark, but no thousands separator. One that's refused stays in the field, with "Enter 0.0 to 20.0, in
+  tenths." The old ceiling holds, and *Search the map* starts nothing until it's put right.
 - A placement's **off-aim risk** is the highest risk of the same lander and heading, aimed at any cell
   whose center is within the aim error of its aim, the edge included. Such an aim may lie off the map.
   It changes no verdict.

@@ -1,5 +1,6 @@
 .finder form { display: flex; flex-flow: row wrap; align-items: end; gap: 0.5rem 0.75rem; max-width: none }
 .finder form button { align-self: end }
+.finder form p { margin: 0.35rem 0 }
 .finder label { width: 7.5rem; margin: 0 }
 
 .search-state { display: flex; flex-wrap: wrap; align-items: center; gap: 0.5rem 0.75rem; min-height: 2.5rem }

@@ -6,7 +6,7 @@ import ../sites/pins
 import ../words { percent }
 import ./candidate_table { CandidateTable }
 import ./searching
-import ./settings { Settings }
+import ./settings { Refusal, Settings }
 
 pub view Finder() {
   <section class="finder" aria-labelledby="finder-title" tabindex="-1">
@@ -17,7 +17,7 @@ pub view Finder() {
         "which is its off-aim risk plus stranded, is at most the ceiling."
       </small>
     </h2>
-    <form on.submit={searching.begin()}>
+    <form on.submit={if settings.is_refused { Window.focus("ceiling") } else { searching.begin() }}>
       <Settings/>
       <button
         id="search"
@@ -40,6 +40,10 @@ pub view Finder() {
           "Cancel"
         </button>
       }
+
+      // This comes and goes as the field is left, so it's last, where it can't move a button that's
+      // being pressed.
+      <Refusal/>
     </form>
     <div class="search-state">
       <p role="status">{summary()}</p>
