@@ -106,3 +106,15 @@ test "a refusal goes once the ceiling is set in another way" {
   tab.click("Search again at 5.6%")
   expect not tab.is_visible(refusal) and tab.value(field) == "5.6"
 }
+
+test "on a phone, a refusal is scrolled into sight from a field at the window's foot" {
+  set_time_limit(120s)
+  tab = open_tab("/")
+  tab.resize(320, 568)
+  tab.type(field, "25")
+  tab.scroll_by(css("html"), 0.0, tab.bounding_box(field).y - 520.0)
+  expect tab.bounding_box(field).y > 500.0
+  tab.press("enter")
+  box = tab.bounding_box(css("#refusal"))
+  expect (box.y + box.height).round() <= 568.0 and tab.is_focused(field)
+}

@@ -17,7 +17,7 @@ pub view Finder() {
         "which is its off-aim risk plus stranded, is at most the ceiling."
       </small>
     </h2>
-    <form on.submit={if settings.is_refused { Window.focus("ceiling") } else { searching.begin() }}>
+    <form on.submit={if settings.is_refused { settings.show_refusal() } else { searching.begin() }}>
       <Settings/>
       <button
         id="search"

@@ -47,6 +47,11 @@ pub view Refusal() {
   }
 }
 
+pub fn show_refusal() {
+  Window.focus("ceiling")
+  Window.scroll_into_view("refusal")
+}
+
 fn enter_ceiling(typed: Str) {
   if read_ceiling(typed, has_decimal_comma()) is some(ceiling) {
     planner.set_ceiling(ceiling)
