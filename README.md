@@ -9,14 +9,6 @@ and it has only been tried in Chromium.
     stet test
     stet prove
 
-## An open question
-
-**Should unsurveyed ground end a clearance?** The ticket for the clearance lists only steep slopes,
-craters, boulder fields and slopes. But the line says "Safe for…", and SPEC.md says that unsurveyed
-ground is never counted as safe. So where unsurveyed ground, or the ground off the map, is nearer than
-all four, it ends the clearance and is named: `?x=0&y=15` reads "Safe for 100 m around the aim, then
-Unsurveyed". That's about 8% of region 1's cells. Everywhere else the answer is the ticket's.
-
 ## Using it
 
 - **Aim** by dragging the oval or clicking the ground. **Turn** it by its arrows or the slider.
@@ -40,6 +32,7 @@ Unsurveyed". That's about 8% of region 1's cells. Everywhere else the answer is 
   the keys.
 - The map labels a target that's unreachable or mostly unreachable. Pins' numbers and candidates'
   marks are drawn over the targets.
+- The page fits any window from 320 px wide.
 - Toasts come at the left, under the layers' buttons, and a tall stack of them scrolls. With the page
   at its top, they never cover the masthead or the risk.
 
@@ -55,7 +48,8 @@ The brief left these open.
 - The **clearance** is the distance from the aim to the nearest cell that isn't safe, whether or not
   it's under the oval. It's a straight line between the cells' centers, rounded down to 10 m. The panel
   names that cell's class, or of several that are exactly as near, the class that it lists first. An
-  aim whose own cell isn't safe has no clearance.
+  aim whose own cell isn't safe has no clearance. Unsurveyed ground ends a clearance, as does the map's
+  edge.
 - The map draws the clearance on every layer, as a thin, solid circle in the Safe color, which takes no
   clicks. Only the oval's current placement shows one. It depends on the region and the aim alone, and
   plays no part in a fit, a verdict or the search.
@@ -115,6 +109,13 @@ The brief left these open.
   lakebed in 23 and the spring in 1191. The drives allow for it, and the terrain stays as it is.
 - A placement that isn't pinned isn't kept. Going to another region, or clicking the ground, replaces
   it with no Undo.
+- "Nothing fits" covers only the headings that the search tries. A site on a heading in between may fit.
+- The clearance runs between cells' centers, so a hazard's edge can be up to about 70 m nearer.
+- Two tabs that save at the same instant can lose a pin.
+- If the connection goes silent, the Risk map or the terrain's picture may not come.
+- A pinch with a finger on the oval drags it, and doesn't zoom.
+- Close dots overlap on the chart, and can hide each other's numbers.
+- High-contrast mode blanks the color keys.
 - Two pins that were edited by hand aren't merged if the corridor turns them into the same placement.
   Both are listed, with the right figures.
 - On a desktop, a search of region 1 takes under a second with the starting settings, and about 3 s
@@ -174,11 +175,15 @@ plain model in floats (site/src/model.tests). They try every short two-finger ge
 the ground, to see that a pan or a pinch never aims. They also check that a zoomed view follows the
 aim through random runs of moves, and where the toasts are in 56 sizes of window.
 
+Scrolling, widths and typed ceilings are only tested. Page tests swipe and go to sites in 14 sizes of
+window, tab to the oval and press its arrows from drawn views, and look for anything that's too wide in
+15 sizes. Touch is emulated, and no real phone has been tried.
+
 The scripts in test/ need Python, and open the built site in Chromium. They check that a drag ends
-even if its release is lost, that lines and labels are sharp as the map zooms, and that the page draws
-and searches once the connection is refused. Only the search is tried with a connection that goes
-silent, where the Risk map can hang (see REVIEWS.md). That dragging is smooth, during a search too,
-was only measured by hand.
+even if its release is lost, that lines and labels are sharp as the map zooms, that a German browser
+takes a decimal comma, and that the page draws and searches once the connection is refused. Only the
+search is tried with a connection that goes silent. That dragging is smooth, during a search too, was
+only measured by hand.
 
 **Pins and links rely on a region's number always giving the same terrain.** Tests hold ten of the
 9,999 regions, and every oval's weights, to recorded digests, and some links and pins to recorded
