@@ -1,7 +1,7 @@
 // What may be typed as the ceiling.
 import random
-import test_tabs { BrowserTab, css, open_blank_tab, open_tab }
-import ./steps { finish_search, search, set_ceiling, text_of }
+import test_tabs { BrowserTab, css, open_tab }
+import ./steps { finish_search, open_device, search, set_ceiling, text_of }
 
 with test_tabs
 
@@ -36,18 +36,11 @@ test "a refusal says what's allowed, keeps the old ceiling and starts no search"
   expect tab.is_visible(refusal) and has_ceiling(tab, "7.0") and tab.count(css("progress")) == 0
 }
 
-fn open_in(language: Str) -> BrowserTab {
-  tab = open_blank_tab()
-  tab.set_language(language)
-  tab.visit("/?ceiling=7")
-  tab
-}
-
 test "a number is taken just when it's 0.0 to 20.0 in tenths, however it's written and entered" {
   set_time_limit(240s)
   (language, mark) = each(("en-US", "."), ("de-DE", ","), ("de-DE", "."))
   var rng = random.new(1), ceiling = Text("7.0")
-  tab = open_in(language)
+  tab = open_device("/?ceiling=7", language: language)
   drawn = List.filled_by(24, _ => 10 * rng.below(240) + [0, 0, rng.below(10)][rng.below(3)])
   for hundredths in [0, 1, 1000, 2000, 2001, 2010] + drawn {
     is_allowed = hundredths <= 2000 and hundredths % 10 == 0
@@ -92,7 +85,7 @@ test "a ceiling may have a sign, an exponent, spaces round it, and any script's 
 test "a comma is a decimal mark just for a reader who writes it so" {
   set_time_limit(120s)
   (language, percent) = each(("de-DE", "2.5"), ("fr-FR", "2.5"), ("en-US", "7.0"), ("de-CH", "7.0"))
-  tab = open_in(language)
+  tab = open_device("/?ceiling=7", language: language)
   set_ceiling(tab, "2,5")
   expect has_ceiling(tab, percent)
 }

@@ -1,6 +1,6 @@
 // The two settings, the off-aim risk, and whether a site fits.
 import test_tabs { BrowserTab, css, open_tab, wait }
-import ./steps { set_ceiling, text_of }
+import ./steps { pin_at, set_ceiling, text_of }
 
 with test_tabs
 
@@ -58,8 +58,7 @@ test "each pin has its own off-aim risk and fit, which follow the settings and c
   set_time_limit(120s)
   tab = open_tab("/?x=0&y=15")
   tab.click("Pin this site")
-  tab.visit("/?x=125&y=44&ceiling=7.0")
-  tab.click("Pin this site")
+  pin_at(tab, "x=125&y=44&ceiling=7.0")
   tab.click("Precision")
   figures = ".site-risk, .site-off-aim, .site-fit .badge, .verdict"
   expect text_of(tab, figures)

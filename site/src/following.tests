@@ -1,12 +1,9 @@
 // How the view of a zoomed map follows the aim. These go by where things are on the screen.
 import random
 import test_tabs { BoundingBox, BrowserTab, becomes_true, css, open_tab, wait }
-import ./steps { aim_of, is_aimed_at, point_at_cell }
+import ./steps { aim_of, arrows, board, frame, is_aimed_at, point_at_cell }
 
 with test_tabs
-
-const board = css("#board")
-const frame = css(".map-frame")
 
 // The view starts on the middle of the map. At full zoom it's 60 cells by 40.
 fn open_zoomed(times: Int = 2) -> BrowserTab {
@@ -60,8 +57,6 @@ fn expect_followed(tab: BrowserTab, act: fn(), goes_to_site: Bool = false) {
     expect 0.0 <= after.x <= 240.0 - after.width and 0.0 <= after.y <= 160.0 - after.height
   }
 }
-
-const arrows: List<Text> = ["left", "right", "up", "down"]
 
 type Step = pan | nudge | stride | turn | change_lander | go_to_pin | visit_region
 

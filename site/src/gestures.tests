@@ -1,12 +1,10 @@
 import test_tabs { css, open_tab }
 import ./model { figure }
-import ./steps { click_cell, drag_cells, is_aimed_at, open_touch_tab, point_at_cell, text_of }
+import ./steps { board, click_cell, drag_cells, is_aimed_at, open_device, point_at_cell, text_of }
 
 with test_tabs
 
 // The first region's oval starts at (146, 64) on a heading of 68°, and may turn from 38° to 98°.
-
-const board = css("#board")
 
 test "the oval is dragged by wherever it's held, and stays where it's dropped" {
   set_time_limit(120s)
@@ -67,7 +65,7 @@ test "a drag that's canceled in another region keeps to that region's corridor" 
 
 test "a second finger doesn't take the oval, and a canceled touch puts it back" {
   set_time_limit(120s)
-  tab = open_touch_tab()
+  tab = open_device("/", has_touch: true)
   tab.finger_down(board, 146.0, 64.0)
   tab.finger_move(board, 126.0, 74.0)
   tab.finger_down(board, 120.0, 76.0, finger: 2)
@@ -91,7 +89,7 @@ test "a pan that comes back to where it began isn't a click" {
 
 test "a finger that rested on the ground doesn't take the oval from the one that dragged it" {
   set_time_limit(120s)
-  tab = open_touch_tab()
+  tab = open_device("/", has_touch: true)
   tab.finger_down(board, 60.0, 120.0)
   tab.finger_down(board, 146.0, 64.0, finger: 2)
   tab.finger_move(board, 190.0, 40.0, finger: 2)
@@ -102,7 +100,7 @@ test "a finger that rested on the ground doesn't take the oval from the one that
 
 test "a finger that's put back to pinch again doesn't aim" {
   set_time_limit(120s)
-  tab = open_touch_tab()
+  tab = open_device("/", has_touch: true)
   tab.finger_down(board, 60.0, 120.0)
   tab.finger_down(board, 80.0, 120.0, finger: 2)
   tab.finger_move(board, 100.0, 120.0, finger: 2)

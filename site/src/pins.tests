@@ -1,24 +1,23 @@
 import random
 import test_tabs { BrowserTab, css, open_blank_tab, open_tab, wait }
 import ./model { figure }
-import ./steps { drag_cells, is_aimed_at, open_with_pins, point_at_cell, text_of }
+import ./steps {
+  drag_cells, is_aimed_at, open_with_pins, open_with_saved, pin_at, pins_key, point_at_cell,
+  saved_pin, store_pins, text_of, translation_of,
+}
 
 with test_tabs
-
-// Returns the risk and the drive that the panel showed.
-fn pin_at(tab: BrowserTab, x: Int, y: Int) -> Text {
-  tab.visit("/?x={x}&y={y}")
-  tab.click("Pin this site")
-  text_of(tab, "aside output")
-}
 
 test "pinned sites keep their figures, and are listed from the safest" {
   set_time_limit(120s)
   tab = open_tab("/")
   expect tab.count(css(".comparison .empty")) == 1
-  first = pin_at(tab, 146, 64)
-  second = pin_at(tab, 125, 44)
-  third = pin_at(tab, 190, 15)
+  pin_at(tab, "x=146&y=64")
+  first = text_of(tab, "aside output")
+  pin_at(tab, "x=125&y=44")
+  second = text_of(tab, "aside output")
+  pin_at(tab, "x=190&y=15")
+  third = text_of(tab, "aside output")
   expect text_of(tab, ".pin-number") == "2|3|1"
   expect text_of(tab, ".site-risk, .site-drive") == "{second}|{third}|{first}"
   expect text_of(tab, ".site-reach") == "4 of 5|4 of 5|4 of 5"
@@ -29,8 +28,8 @@ test "pinned sites keep their figures, and are listed from the safest" {
 
 test "ticking targets changes the comparison" {
   tab = open_tab("/")
-  _ = pin_at(tab, 125, 44)
-  _ = pin_at(tab, 146, 64)
+  pin_at(tab, "x=125&y=44")
+  pin_at(tab, "x=146&y=64")
   for label in ["Hot spring", "Canyon strata", "Lava outcrop"] { tab.click(label) }
   expect text_of(tab, ".verdict") == "Unbeaten|Unbeaten"
   expect text_of(tab, ".site-reach") == "1 of 2|1 of 2"
@@ -40,8 +39,7 @@ test "ticking targets changes the comparison" {
 test "a site that reaches no target has no drive, and sorts after one that does" {
   tab = open_tab("/?region=24&lander=precision&x=0&y=35&heading=62")
   tab.click("Pin this site")
-  tab.visit("/?region=24")
-  tab.click("Pin this site")
+  pin_at(tab, "region=24")
   tab.click("Typical drive")
   expect text_of(tab, ".pin-number") == "2|1"
   expect tab.texts(css(".site-drive"))[1] == "None" and tab.texts(css(".site-reach"))[1] == "0 of 5"
@@ -105,24 +103,9 @@ test "two tabs share their pins, and don't take each other's numbers" {
   expect other.is_enabled("Pin this site")
 }
 
-// Opens the page on a pin that was saved by hand.
-fn open_with_pin(x: Int, heading: Int) -> BrowserTab {
-  placement = `{"lander":"guided","aim":{"x":X,"y":64},"heading":H}`
-    .replace("X", "{x}")
-    .replace("H", "{heading}")
-  tab = open_blank_tab()
-  tab.store(
-    :local,
-    "landing-ellipse-pins",
-    `{"pins":[{"region":1,"number":1,"placement":` + placement + "}]}",
-  )
-  tab.visit("/")
-  tab
-}
-
 test "a saved heading outside the corridor is scored and drawn at the corridor's side" {
   (saved, allowed) = each((170, 98), (0, 38))
-  tab = open_with_pin(146, saved)
+  tab = open_with_saved([saved_pin(1, 146, y: 64, lander: "guided", heading: saved)])
   expect tab.has_text(css(".site-name"), "Guided, heading {allowed}°")
   expect tab.attribute(css(".pinned ellipse"), "transform") == "rotate({allowed - 90})"
 
@@ -135,7 +118,7 @@ test "a saved heading outside the corridor is scored and drawn at the corridor's
 
 test "a saved pin that's off the map, or has no real heading, is never scored" {
   (x, heading, sites) = each((239, 68, 1), (240, 68, 0), (146, 181, 0))
-  tab = open_with_pin(x, heading)
+  tab = open_with_saved([saved_pin(1, x, y: 64, lander: "guided", heading: heading)])
   expect tab.count(css(".site-name")) == sites and tab.is_enabled("Pin this site")
 }
 
@@ -147,7 +130,7 @@ test "a saved pin that can't be read doesn't take the others with it" {
     ]}
     """
   tab = open_blank_tab()
-  tab.store(:local, "landing-ellipse-pins", saved)
+  tab.store(:local, pins_key, saved)
   tab.visit("/")
   expect text_of(tab, ".pin-number") == "4"
 
@@ -161,10 +144,7 @@ const some_left_out = "Some saved pins couldn't be read, and were left out."
 
 test "the comparison says that a pin was left out, above the rest, until the next save" {
   set_time_limit(120s)
-  pins = [saved_pin(4, 50), saved_pin(2, 60).replace("precision", "glider")]
-  tab = open_blank_tab()
-  tab.store(:local, "landing-ellipse-pins", `{"pins":[` + pins.join(",") + "]}")
-  tab.visit("/")
+  tab = open_with_saved([saved_pin(4, 50), saved_pin(2, 60, lander: "glider")])
   expect text_of(tab, ".pin-number") == "4" and tab.is_visible(some_left_out)
   expect tab.bounding_box(css(".comparison p", text: some_left_out)).y
     < tab.bounding_box(css(".compared")).y
@@ -188,11 +168,6 @@ const damages: List<(Text, Text)> = [
   (`"precision"`, "null"),
 ]
 
-fn saved_pin(number: Int, x: Int) -> Text {
-  placement = `{"lander":"precision","aim":{"x":X,"y":20},"heading":68}`.replace("X", "{x}")
-  `{"region":1,"number":` + "{number}" + `,"placement":` + placement + "}"
-}
-
 test "the sound pins keep their numbers and places, whatever is wrong with another" {
   set_time_limit(120s)
   tab = open_tab("/")
@@ -200,7 +175,7 @@ test "the sound pins keep their numbers and places, whatever is wrong with anoth
     for at in 1..=3 {
       var pins: List<Text> = [saved_pin(1, 100), saved_pin(2, 101), saved_pin(5, 103)]
       pins.insert(at, saved_pin(9, 50).replace(good, bad))
-      tab.store(:local, "landing-ellipse-pins", `{"pins":[` + pins.join(",") + "]}")
+      store_pins(tab, pins)
       expect tab.texts(css(".site-name"))
           .sorted()
           .map(it => it.replace("Precision, heading 68° ", ""))
@@ -217,7 +192,7 @@ test "there's a notice just when fewer pins are listed than were saved, whatever
     sound = saved_pin(1, 100)
     lists: List<List<Text>> = [[sound, damaged], [sound], [damaged], [], [damaged, sound]]
     for pins in lists {
-      tab.store(:local, "landing-ellipse-pins", `{"pins":[` + pins.join(",") + "]}")
+      store_pins(tab, pins)
       expect tab.is_visible(some_left_out) == (tab.count(css(".site-name")) < pins.size)
     }
   }
@@ -226,8 +201,8 @@ test "there's a notice just when fewer pins are listed than were saved, whatever
 test "the notice lasts, in every tab and region, until any tab saves" {
   set_time_limit(120s)
   tab = open_with_pins(20)
-  saved = tab.stored(:local, "landing-ellipse-pins") else panic("nothing was saved")
-  tab.store(:local, "landing-ellipse-pins", saved.replace("]", ",null]"))
+  saved = tab.stored(:local, pins_key) else panic("nothing was saved")
+  tab.store(:local, pins_key, saved.replace("]", ",null]"))
   other = open_tab("/?region=2")
 
   // Neither a pin that's refused nor one that there's no room to store is a save.
@@ -244,11 +219,11 @@ test "the notice lasts, in every tab and region, until any tab saves" {
 test "the page says so if none of the saved pins can be read" {
   tab = open_tab("/")
   expect tab.has_text(css(".comparison .empty"), "Nothing is pinned")
-  tab.store(:local, "landing-ellipse-pins", `{"pins":[{"region":1,`)
+  tab.store(:local, pins_key, `{"pins":[{"region":1,`)
   expect tab.has_text(css(".comparison .empty"), "couldn't be read")
   tab.click("Pin this site")
   expect text_of(tab, ".pin-number") == "1"
-  expect tab.stored(:local, "landing-ellipse-pins.unread") == `{"pins":[{"region":1,`
+  expect tab.stored(:local, "{pins_key}.unread") == `{"pins":[{"region":1,`
 }
 
 test "the twenty-first pin is refused, with a reason" {
@@ -306,16 +281,16 @@ test "every pin is either listed or still on offer, however pins are made, remov
 
 test "the chart puts a site where its axes say that its figures are" {
   tab = open_tab("/")
-  _ = pin_at(tab, 125, 44)
-  (risk, drive) = pin_at(tab, 146, 64).cut('|')
+  pin_at(tab, "x=125&y=44")
+  pin_at(tab, "x=146&y=64")
+  (risk, drive) = text_of(tab, "aside output").cut('|')
   expect text_of(tab, ".risk-tick") == "0%|10%|20%|30%|40%"
   expect text_of(tab, ".drive-tick") == "0 km|2 km|4 km|6 km|8 km"
 
-  transform = tab.attribute(css(".dot.beaten[data-site='2']"), "transform") else ""
-  (x, y) = transform.replace("translate(", "").replace(")", "").cut(' ')
-  expect ((figure(x) - 42.0) / 300.0 * 8.0).is_near(figure(drive else ""), 0.06)
-  expect ((216.0 - figure(y else "")) / 200.0 * 40.0).is_near(figure(risk), 0.02)
-  expect tab.attribute(css(".trade .now"), "transform") == transform
+  (x, y) = translation_of(tab, ".dot.beaten[data-site='2']")
+  expect ((x - 42.0) / 300.0 * 8.0).is_near(figure(drive else ""), 0.06)
+  expect ((216.0 - y) / 200.0 * 40.0).is_near(figure(risk), 0.02)
+  expect translation_of(tab, ".trade .now") == (x, y)
 }
 
 // The chart's dashed ring and dots. The caption has to explain them just when there are some.
@@ -348,7 +323,6 @@ test "a dot or the ring is marked while it reaches fewer ticked targets than ano
 test "a site or an oval that's left off the chart gets no mark to explain" {
   tab = open_tab("/?region=24")
   tab.click("Pin this site")
-  tab.visit("/?region=24&lander=precision&x=0&y=35&heading=62")
-  tab.click("Pin this site")
+  pin_at(tab, "region=24&lander=precision&x=0&y=35&heading=62")
   expect tab.count(css(".trade circle")) == 1 and marks(tab) == ""
 }

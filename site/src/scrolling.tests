@@ -1,12 +1,11 @@
 // What's in the window, and how the page scrolls.
 import random
 import test_tabs { BoundingBox, BrowserTab, css, open_tab }
-import ./steps { aim_of, is_aimed_at, open_touch_tab, search, text_of }
+import ./steps { aim_of, arrows, board, frame, is_aimed_at, open_device, search, text_of }
 
 with test_tabs
 
 const html = css("html")
-const frame = css(".map-frame")
 
 fn window_of(width: Int, height: Int) -> BoundingBox {
   BoundingBox { x: 0.0, y: 0.0, width: F64(width), height: F64(height) }
@@ -18,10 +17,10 @@ fn holds(outer: BoundingBox, inner: BoundingBox) -> Bool {
 }
 
 fn is_aim_in_sight(tab: BrowserTab, window: BoundingBox) -> Bool {
-  ((x, y), board) = (aim_of(tab), tab.bounding_box(css("#board")))
+  ((x, y), whole) = (aim_of(tab), tab.bounding_box(board))
   aim = BoundingBox {
-    x: board.x + x * board.width / 240.0,
-    y: board.y + y * board.height / 160.0,
+    x: whole.x + x * whole.width / 240.0,
+    y: whole.y + y * whole.height / 160.0,
     width: 0.0,
     height: 0.0,
   }
@@ -60,7 +59,7 @@ test "on a phone held sideways, a chosen site is in sight, and swipes lead to it
   set_time_limit(240s)
   (width, height) = each((844, 390), (932, 430), (667, 375))
   window = window_of(width, height)
-  tab = open_touch_tab()
+  tab = open_device("/", has_touch: true)
   tab.set_reduced_motion(true)
   tab.resize(width, height)
   search(tab)
@@ -99,7 +98,7 @@ fn clearest_strip(window: BoundingBox, map: BoundingBox) -> (F64, F64) {
 test "some strip 44 px across scrolls the page, in any window, wherever the map is and however zoomed" {
   set_time_limit(240s)
   zooms = each(0, 2)
-  tab = open_touch_tab()
+  tab = open_device("/", has_touch: true)
   tab.set_reduced_motion(true)
   for _ in 0..zooms { tab.tap("Zoom in") }
   for (width, height) in windows {
@@ -116,8 +115,6 @@ test "some strip 44 px across scrolls the page, in any window, wherever the map 
   }
 }
 
-const arrows: List<Text> = ["left", "right", "up", "down"]
-
 // Zooms and pans the map at random.
 fn wander(tab: BrowserTab, edit rng: random.Rng) {
   tab.press_in(css(".zoomable-frame"), "0")
@@ -129,7 +126,7 @@ fn wander(tab: BrowserTab, edit rng: random.Rng) {
 test "going to a site shows its aim, in any window and from any view, even if the oval is there" {
   set_time_limit(240s)
   var rng = random.new(1)
-  tab = open_touch_tab()
+  tab = open_device("/", has_touch: true)
   tab.set_reduced_motion(true)
   for (x, y) in [(239, 0), (0, 159)] {
     tab.visit("/?lander=precision&x={x}&y={y}")
@@ -151,7 +148,7 @@ test "going to a site shows its aim, in any window and from any view, even if th
 
 test "going to a site by its mark on the map shows its aim, though that was outside the window" {
   set_time_limit(120s)
-  tab = open_touch_tab()
+  tab = open_device("/", has_touch: true)
   tab.resize(844, 390)
   tab.visit("/?region=2&x=30&y=140")
   tab.press("p")
@@ -204,10 +201,10 @@ test "tabbing to the oval, from either side and any view, never scrolls a map th
       for (neighbor, key) in [(css(".zoomable-frame"), "tab"), (Text("Zoom in"), "shift+tab")] {
         tab.focus(neighbor)
         scroll_map_to(tab, 1.0 + rng.float() * (F64(height - 2) - tab.bounding_box(frame).height))
-        before = tab.bounding_box(css("#board"))
+        before = tab.bounding_box(board)
         expect holds(window_of(width, height), tab.bounding_box(frame))
         tab.press(key)
-        expect tab.is_focused(css("#oval")) and tab.bounding_box(css("#board")) == before
+        expect tab.is_focused(css("#oval")) and tab.bounding_box(board) == before
       }
     }
   }

@@ -1,34 +1,64 @@
-// What the page tests do to the map, and read back from it.
-import json
+// The helpers that page tests share: how they open the page, act on it and read it back.
 import test_tabs { BrowserTab, becomes_true, css, open_blank_tab }
 import ./model { figure }
 import ./rules/grid { Spot }
-import ./rules/pinboard { Pinboard }
-import ./rules/placement { Placement }
 
-pub fn open_touch_tab() -> BrowserTab {
+// The board is the whole map, and the frame shows as much of it as the zoom allows.
+pub const board = css("#board")
+pub const frame = css(".map-frame")
+
+pub const arrows: List<Text> = ["left", "right", "up", "down"]
+pub const pins_key = "landing-ellipse-pins"
+
+// A touch screen and a language have to be set before the page loads.
+pub fn open_device(address: Str, has_touch: Bool = false, language: Str? = none) -> BrowserTab {
   tab = open_blank_tab()
-  tab.add_touch_screen()
-  tab.visit("/")
+  if has_touch { tab.add_touch_screen() }
+  if language is some(tag) { tab.set_language(tag) }
+  tab.visit(address)
+  tab
+}
+
+// A pin in region 1, as it's saved. It's written by hand, so it may be one that the page wouldn't
+// save.
+pub fn saved_pin(
+  number: Int,
+  x: Int,
+  y: Int = 20,
+  lander: Str = "precision",
+  heading: Int = 68,
+) -> Text {
+  """
+    \{"region":1,"number":{number},"placement":
+    \{"lander":"{lander}","aim":\{"x":{x},"y":{y}},"heading":{heading}}}
+    """
+}
+
+pub fn store_pins(tab: BrowserTab, pins: [Text]) {
+  tab.store(:local, pins_key, `{"pins":[` + pins.join(",") + "]}")
+}
+
+pub fn open_with_saved(pins: [Text], address: Str = "/") -> BrowserTab {
+  tab = open_blank_tab()
+  store_pins(tab, pins)
+  tab.visit(address)
   tab
 }
 
 // The pins are in a row, and the oval is south of them.
 pub fn open_with_pins(count: Size) -> BrowserTab {
-  var board = Pinboard()
-  for x in 0..count {
-    _ = board.add(1, Placement { lander: :precision, aim: Spot { x: 100 + x, y: 20 }, heading: 68 })
-  }
+  pins = List.filled_by(count, at => saved_pin(at + 1, 100 + at))
+  open_with_saved(pins, address: "/?lander=precision")
+}
 
-  tab = open_blank_tab()
-  tab.store(:local, "landing-ellipse-pins", json.encode(board))
-  tab.visit("/?lander=precision")
-  tab
+pub fn pin_at(tab: BrowserTab, query: Str) {
+  tab.visit("/?{query}")
+  tab.click("Pin this site")
 }
 
 // Moves the pointer to the middle of a cell.
 pub fn point_at_cell(tab: BrowserTab, x: Int, y: Int) {
-  tab.point_at(css("#board"), F64(x) + 0.5, F64(y) + 0.5)
+  tab.point_at(board, F64(x) + 0.5, F64(y) + 0.5)
 }
 
 pub fn drag_cells(tab: BrowserTab, from: (Int, Int), to: (Int, Int)) {
@@ -45,8 +75,10 @@ pub fn is_aimed_at(tab: BrowserTab, x: Int, y: Int) -> Bool {
 }
 
 // Where the oval's middle is drawn, in cells.
-pub fn aim_of(tab: BrowserTab) -> (F64, F64) {
-  transform = tab.attribute(css(".oval"), "transform") else ""
+pub fn aim_of(tab: BrowserTab) -> (F64, F64) { translation_of(tab, ".oval") }
+
+pub fn translation_of(tab: BrowserTab, selector: Str) -> (F64, F64) {
+  transform = tab.attribute(css(selector), "transform") else ""
   (x, y) = transform.replace("translate(", "").replace(")", "").cut(' ')
   (figure(x), figure(y else ""))
 }

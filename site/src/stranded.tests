@@ -1,6 +1,6 @@
 import test_tabs { BrowserTab, css, open_blank_tab, open_tab }
 import ./model { figure, hits, percent_stranded }
-import ./steps { open_with_pins, text_of }
+import ./steps { open_with_pins, pin_at, text_of }
 import ./world/region { invent_region }
 
 with test_tabs
@@ -37,16 +37,6 @@ test "the stranded figure matches the plain model, as each target is unticked" {
   expect text_of(tab, ".stranded strong") == "None"
 }
 
-fn pin_all(queries: List<Text>) -> BrowserTab {
-  tab = open_blank_tab()
-  for query in queries {
-    tab.visit("/?{query}")
-    tab.click("Pin this site")
-  }
-
-  tab
-}
-
 // The table's rows, in order.
 fn rows(tab: BrowserTab) -> List<Text> {
   cells = tab.texts(css(".pin-number, .site-risk, .site-stranded, .site-drive, .verdict"))
@@ -54,12 +44,14 @@ fn rows(tab: BrowserTab) -> List<Text> {
 }
 
 test "a nearer site that strands more doesn't win" {
-  tab = pin_all(["x=39&y=30", "x=3&y=15"])
+  tab = open_blank_tab()
+  for query in ["x=39&y=30", "x=3&y=15"] { pin_at(tab, query) }
   expect rows(tab) == ["1|40.4%|27.6%|12.0 km|Unbeaten", "2|40.4%|0.0%|15.0 km|Unbeaten"]
 }
 
 test "sites with no ticked target in reach have no stranded figure, and tie" {
-  tab = pin_all(["x=39&y=30", "x=3&y=15"])
+  tab = open_blank_tab()
+  for query in ["x=39&y=30", "x=3&y=15"] { pin_at(tab, query) }
   for label in ["Lakebed clays", "Hot spring", "Canyon strata"] { tab.click(label) }
   for label in ["Lava outcrop", "Mesa caprock"] {
     tab.click(label)
@@ -68,7 +60,11 @@ test "sites with no ticked target in reach have no stranded figure, and tie" {
 }
 
 test "the figures are added as they're shown, and it's their sum that counts" {
-  tab = pin_all(["region=2&x=133&y=147", "region=2&x=128&y=148", "region=2&x=10&y=10"])
+  tab = open_blank_tab()
+  for query in ["region=2&x=133&y=147", "region=2&x=128&y=148", "region=2&x=10&y=10"] {
+    pin_at(tab, query)
+  }
+
   expect rows(tab) == [
     "1|5.6%|0.5%|12.0 km|Unbeaten",
     "2|5.9%|0.1%|12.1 km|Unbeaten",
@@ -77,7 +73,11 @@ test "the figures are added as they're shown, and it's their sum that counts" {
 }
 
 test "the Stranded column sorts by number, with None as the largest" {
-  tab = pin_all(["x=39&y=30", "lander=precision&x=26&y=36", "x=3&y=15", "x=51&y=30"])
+  tab = open_blank_tab()
+  for query in ["x=39&y=30", "lander=precision&x=26&y=36", "x=3&y=15", "x=51&y=30"] {
+    pin_at(tab, query)
+  }
+
   tab.click("Mesa caprock")
   sort = css("th button", text: "Stranded")
   tab.click(sort)

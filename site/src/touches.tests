@@ -1,10 +1,8 @@
 // Every short gesture that two fingers can make, starting from the ground.
 import test_tabs { BrowserTab, css }
-import ./steps { is_aimed_at, open_touch_tab }
+import ./steps { frame, is_aimed_at, open_device }
 
 with test_tabs
-
-const frame = css(".map-frame")
 
 // A slide takes a finger away from where it came down, and the next one brings it back.
 type Move = press(finger: Int) | slide(finger: Int) | lift(finger: Int)
@@ -47,7 +45,7 @@ test "the oval moves only for a finger that drags it, or one that taps the groun
   set_time_limit(240s)
   is_second_on_oval = each(false, true)
   homes = [(40, 120), if is_second_on_oval { (146, 64) } else { (80, 130) }]
-  tab = open_touch_tab()
+  tab = open_device("/", has_touch: true)
   tab.set_reduced_motion(true)
   tab.press("p")
   cell_pixels = tab.bounding_box(frame).width / 240.0

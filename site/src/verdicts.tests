@@ -1,6 +1,6 @@
 // A verdict has to be borne out by the figures beside it.
 import test_tabs { BrowserTab, css, open_tab }
-import ./steps { search, text_of }
+import ./steps { pin_at, search, text_of }
 
 with test_tabs
 
@@ -8,11 +8,6 @@ with test_tabs
 fn rows(tab: BrowserTab) -> List<Text> {
   cells = tab.texts(css(".pin-number, .site-risk, .site-drive, .verdict"))
   cells.chunks(4).map(row => row.join("|")).sorted()
-}
-
-fn pin_at(tab: BrowserTab, x: Int, y: Int) {
-  tab.visit("/?x={x}&y={y}&heading=85")
-  tab.click("Pin this site")
 }
 
 test "a riskier site is beaten if its drive is shown as the same, in the table and on the chart" {
@@ -30,19 +25,19 @@ test "a riskier site is beaten if its drive is shown as the same, in the table a
 test "a difference in drive that isn't shown neither beats a site nor saves one" {
   set_time_limit(120s)
   tab = open_tab("/")
-  pin_at(tab, 134, 39)
-  pin_at(tab, 135, 39)
+  pin_at(tab, "x=134&y=39&heading=85")
+  pin_at(tab, "x=135&y=39&heading=85")
   expect rows(tab) == ["1|0.8%|7.0 km|Unbeaten", "2|0.8%|7.0 km|Unbeaten"]
   tab.click("Remove site 2")
-  pin_at(tab, 134, 41)
+  pin_at(tab, "x=134&y=41&heading=85")
   expect rows(tab) == ["1|0.8%|7.0 km|Unbeaten", "2|1.3%|7.0 km|Beaten by site 1"]
 }
 
 test "drives that are under 10 m apart differ if they're shown differently" {
   set_time_limit(120s)
   tab = open_tab("/")
-  pin_at(tab, 136, 40)
-  pin_at(tab, 136, 41)
+  pin_at(tab, "x=136&y=40&heading=85")
+  pin_at(tab, "x=136&y=41&heading=85")
   expect rows(tab) == ["1|1.0%|7.1 km|Unbeaten", "2|1.3%|7.0 km|Unbeaten"]
 }
 

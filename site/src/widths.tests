@@ -1,21 +1,14 @@
 // The page fits its window, and every figure is whole.
-import test_tabs { BrowserTab, css, open_blank_tab }
-import ./steps { search, text_of }
+import test_tabs { BrowserTab, css }
+import ./steps { open_device, search, text_of }
 
 with test_tabs
-
-fn open_window(address: Str, width: Int, has_touch: Bool) -> BrowserTab {
-  tab = open_blank_tab()
-  if has_touch { tab.add_touch_screen() }
-  tab.visit(address)
-  tab.resize(width, 740)
-  tab
-}
 
 test "a narrow phone shows the whole of each chance, before a search and after Pin all" {
   set_time_limit(120s)
   width = each(320, 360)
-  tab = open_window("/?region=23&x=164&y=60", width, each(true, false))
+  tab = open_device("/?region=23&x=164&y=60", has_touch: each(true, false))
+  tab.resize(width, 740)
   expect text_of(tab, ".risk output, .off-aim strong") == "0.6%|1.3%"
   expect not tab.overflows_horizontally(css("html"))
   for box in tab.bounding_boxes(css(".risk output, .off-aim strong, .chance")) {
@@ -49,7 +42,8 @@ fn expect_to_fit(tab: BrowserTab) {
 
 test "nothing is wider than its place, from 320 px up, with the longest figures and on each screen" {
   set_time_limit(240s)
-  tab = open_window("/", 320, each(true, false))
+  tab = open_device("/", has_touch: each(true, false))
+  tab.resize(320, 740)
   for (address, longest) in [
     ("/?region=24&lander=precision&x=0&y=35&heading=62", "100.0%"),
     ("/?region=23&x=90&y=40&heading=80", "Mostly unreachable"),
