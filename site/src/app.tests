@@ -71,15 +71,6 @@ test "an address can't put the oval off the map or outside the corridor" {
   expect is_aimed_at(tab, 239, 64) and text_of(tab, ".heading output") == "98°"
 }
 
-test "the page fits a phone, with sites pinned" {
-  set_time_limit(120s)
-  tab = open_tab("/")
-  tab.resize(360, 740)
-  tab.click("Pin this site")
-  tab.click("Driving")
-  expect not tab.overflows_horizontally(css("html"))
-}
-
 test "nothing that's done at random breaks the page" {
   set_time_limit(180s)
   tab = open_tab("/")

@@ -36,6 +36,17 @@ test "a refusal says what's allowed, keeps the old ceiling and starts no search"
   expect tab.is_visible(refusal) and has_ceiling(tab, "7.0") and tab.count(css("progress")) == 0
 }
 
+test "a typed ceiling that isn't allowed changes nothing, and its keys aren't shortcuts" {
+  tab = open_tab("/")
+  for typed in ["20.1", "-1", "7.25", "low", ""] {
+    set_ceiling(tab, typed)
+    expect has_ceiling(tab, "5.0")
+  }
+
+  tab.press_in(field, "2")
+  expect tab.count(css(".shows-hazards")) == 1
+}
+
 test "a number is taken just when it's 0.0 to 20.0 in tenths, however it's written and entered" {
   set_time_limit(240s)
   (language, mark) = each(("en-US", "."), ("de-DE", ","), ("de-DE", "."))

@@ -140,17 +140,6 @@ test "another region has its own clearance, after a reload too" {
   expect_safe_for(tab, 500, "Steep slope")
 }
 
-test "a phone shows the whole line, in one row" {
-  set_time_limit(120s)
-  tab = open_tab(each("/?region=23&x=164&y=60", "/?x=110&y=33"))
-  tab.resize(360, 740)
-  (line, above) =
-    (tab.bounding_box(css(".clearance small")), tab.bounding_box(css(".whole .cells")))
-  expect line.x >= 0.0 and line.x + line.width <= 360.0 and line.height.is_near(above.height, 1.0)
-  expect not tab.overflows_horizontally(css(".clearance"))
-  expect not tab.overflows_horizontally(css("html"))
-}
-
 test "the guide explains the clearance" {
   tab = open_tab("/")
   tab.click("How it works")

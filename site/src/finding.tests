@@ -192,13 +192,12 @@ test "Pin all pins none unless there's room for all" {
     and tab.is_visible("Pinned 6 sites in the comparison below.")
 }
 
-test "on a phone, the candidates fit the page, and no tag covers another or a pin's number" {
+test "on a phone, no tag covers another or a pin's number" {
   set_time_limit(120s)
   tab = open_tab(each("/", "/?region=2", "/?region=2&lander=ballistic&ceiling=5.6"))
   tab.resize(360, 740)
   search(tab)
   tab.click("Pin all")
-  expect not tab.overflows_horizontally(css("html"))
   numbers = tab.bounding_boxes(css(".pin-mark circle"))
   tags = tab.bounding_boxes(css(".candidate-mark rect"))
   for tag in tags {

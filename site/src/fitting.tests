@@ -96,14 +96,3 @@ test "a link's setting that's unreadable or not allowed gives the starting value
   )
   expect settings(open_tab("/?{query}")) == values
 }
-
-test "a typed ceiling that isn't allowed changes nothing, and its keys aren't shortcuts" {
-  tab = open_tab("/")
-  for typed in ["20.1", "-1", "7.25", "low", ""] {
-    set_ceiling(tab, typed)
-    expect tab.has_text(css(".fit"), "the 5.0% ceiling")
-  }
-
-  tab.press_in("Ceiling (%)", "2")
-  expect tab.count(css(".shows-hazards")) == 1
-}

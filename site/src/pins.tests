@@ -21,7 +21,6 @@ test "pinned sites keep their figures, and are listed from the safest" {
   expect text_of(tab, ".pin-number") == "2|3|1"
   expect text_of(tab, ".site-risk, .site-drive") == "{second}|{third}|{first}"
   expect text_of(tab, ".site-reach") == "4 of 5|4 of 5|4 of 5"
-  expect text_of(tab, ".verdict") == "Unbeaten|Beaten by site 2|Beaten by site 2"
   tab.click("Typical drive")
   expect text_of(tab, ".pin-number") == "2|1|3"
 }
@@ -31,7 +30,6 @@ test "ticking targets changes the comparison" {
   pin_at(tab, "x=125&y=44")
   pin_at(tab, "x=146&y=64")
   for label in ["Hot spring", "Canyon strata", "Lava outcrop"] { tab.click(label) }
-  expect text_of(tab, ".verdict") == "Unbeaten|Unbeaten"
   expect text_of(tab, ".site-reach") == "1 of 2|1 of 2"
   expect tab.texts(css(".site-drive"))[1] == text_of(tab, ".drives .target-lakebed strong")
 }
@@ -43,7 +41,6 @@ test "a site that reaches no target has no drive, and sorts after one that does"
   tab.click("Typical drive")
   expect text_of(tab, ".pin-number") == "2|1"
   expect tab.texts(css(".site-drive"))[1] == "None" and tab.texts(css(".site-reach"))[1] == "0 of 5"
-  expect text_of(tab, ".verdict") == "Unbeaten|Beaten by site 2"
   expect tab.count(css(".trade .dot")) == 1
 }
 

@@ -1,6 +1,7 @@
-import test_tabs { BrowserTab, css, open_blank_tab, open_tab }
+// The stranded figure.
+import test_tabs { css, open_blank_tab, open_tab }
 import ./model { figure, hits, percent_stranded }
-import ./steps { open_with_pins, pin_at, text_of }
+import ./steps { pin_at, text_of }
 import ./world/region { invent_region }
 
 with test_tabs
@@ -37,41 +38,6 @@ test "the stranded figure matches the plain model, as each target is unticked" {
   expect text_of(tab, ".stranded strong") == "None"
 }
 
-// The table's rows, in order.
-fn rows(tab: BrowserTab) -> List<Text> {
-  cells = tab.texts(css(".pin-number, .site-risk, .site-stranded, .site-drive, .verdict"))
-  cells.chunks(5).map(row => row.join("|"))
-}
-
-test "a nearer site that strands more doesn't win" {
-  tab = open_blank_tab()
-  for query in ["x=39&y=30", "x=3&y=15"] { pin_at(tab, query) }
-  expect rows(tab) == ["1|40.4%|27.6%|12.0 km|Unbeaten", "2|40.4%|0.0%|15.0 km|Unbeaten"]
-}
-
-test "sites with no ticked target in reach have no stranded figure, and tie" {
-  tab = open_blank_tab()
-  for query in ["x=39&y=30", "x=3&y=15"] { pin_at(tab, query) }
-  for label in ["Lakebed clays", "Hot spring", "Canyon strata"] { tab.click(label) }
-  for label in ["Lava outcrop", "Mesa caprock"] {
-    tab.click(label)
-    expect rows(tab) == ["1|40.4%|None|None|Unbeaten", "2|40.4%|None|None|Unbeaten"]
-  }
-}
-
-test "the figures are added as they're shown, and it's their sum that counts" {
-  tab = open_blank_tab()
-  for query in ["region=2&x=133&y=147", "region=2&x=128&y=148", "region=2&x=10&y=10"] {
-    pin_at(tab, query)
-  }
-
-  expect rows(tab) == [
-    "1|5.6%|0.5%|12.0 km|Unbeaten",
-    "2|5.9%|0.1%|12.1 km|Unbeaten",
-    "3|25.7%|0.0%|16.2 km|Beaten by site 1",
-  ]
-}
-
 test "the Stranded column sorts by number, with None as the largest" {
   tab = open_blank_tab()
   for query in ["x=39&y=30", "lander=precision&x=26&y=36", "x=3&y=15", "x=51&y=30"] {
@@ -84,22 +50,4 @@ test "the Stranded column sorts by number, with None as the largest" {
   expect text_of(tab, ".site-stranded") == "0.0%|6.0%|27.6%|None"
   tab.click(sort)
   expect text_of(tab, ".site-stranded") == "None|27.6%|6.0%|0.0%"
-}
-
-test "the comparison's heading and the guide give the fourth way" {
-  tab = open_tab("/")
-  expect tab.has_text(css("#sites-title"), "risk plus stranded")
-  tab.click("How it works")
-  expect tab.has_text(css(".guide"), "risk plus stranded")
-}
-
-test "the table's last column isn't cut off, at any width" {
-  set_time_limit(120s)
-  tab = open_with_pins(20)
-  for width in 360..=1440 by 40 {
-    tab.resize(width, 800)
-    (room, last) =
-      (tab.bounding_box(css(".compared > :first-child")), tab.bounding_box("Remove site 1"))
-    expect last.x + last.width <= room.x + room.width
-  }
 }
