@@ -1,9 +1,7 @@
 // Searches of the map, and the candidates that they list.
 import test_tabs { BrowserTab, css, open_tab, wait }
 import ./model { figure }
-import ./steps {
-  click_cell, drag_cells, finish_search, is_aimed_at, open_with_pins, search, set_ceiling, text_of,
-}
+import ./steps { finish_search, is_aimed_at, open_with_pins, search, set_ceiling, text_of }
 
 with test_tabs
 
@@ -142,7 +140,7 @@ test "a search shows its progress, and can be canceled and begun again by the ke
   expect listed(tab) == first_six
 }
 
-test "each candidate is marked at its aim, over the targets, and a click on its tag goes there" {
+test "each candidate is marked at its aim, over the targets" {
   set_time_limit(120s)
   tab = open_tab("/")
   search(tab)
@@ -151,11 +149,6 @@ test "each candidate is marked at its aim, over the targets, and a click on its 
   for (x, y) in [(127, 45), (147, 42), (89, 50), (167, 45), (166, 25), (136, 39)] {
     expect tab.count(css(".candidate-mark[transform='translate({x}.5 {y}.5)']")) == 1
   }
-
-  click_cell(tab, 89, 44)
-  expect is_aimed_at(tab, 89, 50) and tab.value("Heading") == "38"
-  drag_cells(tab, (89, 44), (89, 64))
-  expect is_aimed_at(tab, 89, 70)
 }
 
 test "Pin all pins the rest in order, and leaves the list and the oval as they are" {

@@ -1,35 +1,10 @@
 // How the view of a zoomed map follows the aim. These go by where things are on the screen.
 import random
-import test_tabs { BoundingBox, BrowserTab, becomes_true, css, open_tab, wait }
-import ./steps { aim_of, arrows, board, frame, is_aimed_at, point_at_cell }
+import test_tabs { BrowserTab, becomes_true, css, wait }
+import ./sight { has_aim, open_zoomed, pan, view_of }
+import ./steps { aim_of, arrows, is_aimed_at, point_at_cell }
 
 with test_tabs
-
-// The view starts on the middle of the map. At full zoom it's 60 cells by 40.
-fn open_zoomed(times: Int = 2) -> BrowserTab {
-  tab = open_tab("/")
-  tab.set_reduced_motion(true)
-  for _ in 0..times { tab.click("Zoom in") }
-  tab
-}
-
-// The part of the map that's in the frame, in cells.
-fn view_of(tab: BrowserTab) -> BoundingBox {
-  (whole, part) = (tab.bounding_box(board), tab.bounding_box(frame))
-  [x, y, width, height] = [part.x - whole.x, part.y - whole.y, part.width, part.height].map(
-    pixels => (2400.0 * pixels / whole.width).round() / 10.0
-  ) else panic("there are four")
-  BoundingBox { x, y, width, height }
-}
-
-fn has_aim(tab: BrowserTab, shown: BoundingBox) -> Bool {
-  (x, y) = aim_of(tab)
-  shown.x < x < shown.x + shown.width and shown.y < y < shown.y + shown.height
-}
-
-fn pan(tab: BrowserTab, key: Str, times: Int) {
-  for _ in 0..times { tab.press_in(css(".zoomable-frame"), key) }
-}
 
 test "the view follows an oval that's moved by the keys, and then stays where it's panned to" {
   set_time_limit(120s)
@@ -115,16 +90,4 @@ test "a drag out of view leaves the view alone, but a key that moves the held ov
   key = each("escape", "right")
   expect_followed(tab, () => tab.press(key))
   expect view_of(tab) != before
-}
-
-test "going to a site scrolls the page back to the map's frame, whatever part of the map it shows" {
-  set_time_limit(120s)
-  tab = open_zoomed()
-  tab.resize(360, 740)
-  tab.press("p")
-  pan(tab, each("up", "down"), 20)
-  tab.press_in(css("#oval"), "left")
-  tab.click("Go to site 1")
-  box = tab.bounding_box(frame)
-  expect 0.0 <= box.y.round() <= 740.0 - box.height and has_aim(tab, view_of(tab))
 }

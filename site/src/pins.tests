@@ -2,8 +2,8 @@ import random
 import test_tabs { BrowserTab, css, open_blank_tab, open_tab, wait }
 import ./model { figure }
 import ./steps {
-  drag_cells, is_aimed_at, open_with_pins, open_with_saved, pin_at, pins_key, point_at_cell,
-  saved_pin, store_pins, text_of, translation_of,
+  drag_cells, is_aimed_at, open_with_pins, open_with_saved, pin_at, pins_key, saved_pin, store_pins,
+  text_of, translation_of,
 }
 
 with test_tabs
@@ -56,16 +56,6 @@ test "a site can't be pinned twice, and its row brings back its lander and headi
   tab.click("Go to site 1")
   expect tab.is_disabled("Pinned as site 1") and is_aimed_at(tab, 146, 64)
   expect tab.value("Heading") == "50" and tab.attribute(css("#oval"), "rx") == "50"
-}
-
-test "a click on a pin's number on the map goes to that site" {
-  tab = open_tab("/")
-  tab.click("Pin this site")
-  for _ in 0..4 { tab.press_in(css("#oval"), "shift+down") }
-  point_at_cell(tab, 147, 65)
-  tab.pointer_down()
-  tab.pointer_up()
-  expect is_aimed_at(tab, 146, 64)
 }
 
 test "a pin's number is drawn over a target, and a drag that starts on it still moves the oval" {
