@@ -1,3 +1,4 @@
+// The risk and the drives, in the panel and on the map.
 import test_tabs { css, open_tab }
 import ./model { figure, hits, km_at, percent_on }
 import ./rules/driving { meters_from }

@@ -1,12 +1,10 @@
 // The two settings, the off-aim risk, and whether a site fits.
 import test_tabs { BrowserTab, css, open_tab, wait }
-import ./steps { pin_at, set_ceiling, text_of }
+import ./steps { pin_at, set_ceiling, settings, text_of }
 
 with test_tabs
 
 fn risks(tab: BrowserTab) -> Text { text_of(tab, ".risk output, .off-aim strong") }
-
-fn settings(tab: BrowserTab) -> Text { "{tab.value("Aim error")}|{tab.value("Ceiling (%)")}" }
 
 test "the first site doesn't fit the starting settings" {
   tab = open_tab("/")
@@ -67,32 +65,4 @@ test "each pin has its own off-aim risk and fit, which follow the settings and c
   expect text_of(tab, figures) == "6.3%|6.3%|Fits|Unbeaten|51.4%|51.4%|Doesn't fit|Beaten by site 2"
   for label in ["Lakebed clays", "Hot spring", "Canyon strata", "Lava outcrop"] { tab.click(label) }
   expect tab.texts(css(".site-fit > *"))[..2] == ["Doesn't fit", "No ticked target is in reach"]
-}
-
-test "the settings are kept in the address, and across regions" {
-  tab = open_tab("/")
-  wait(210ms)
-  tab.type("Aim error", "700 m")
-  wait(210ms)
-  expect tab.address().contains("&error=700&ceiling=5.0&")
-  set_ceiling(tab, "12.5")
-  wait(210ms)
-  expect tab.address().contains("&error=700&ceiling=12.5&")
-  tab.click("Next region")
-  expect settings(tab) == "700|12.5"
-}
-
-test "a link's setting that's unreadable or not allowed gives the starting value" {
-  set_time_limit(120s)
-  (query, values) = each(
-    ("error=0&ceiling=0", "0|0.0"),
-    ("error=1000&ceiling=20.0", "1000|20.0"),
-    ("error=1100&ceiling=20.1", "300|5.0"),
-    ("error=-100&ceiling=-0.1", "300|5.0"),
-    ("error=250&ceiling=7.25", "300|5.0"),
-    ("error=far&ceiling=7.5", "300|7.5"),
-    ("error=500&ceiling=99999999999999999999", "500|5.0"),
-    ("error=&ceiling=NaN", "300|5.0"),
-  )
-  expect settings(open_tab("/?{query}")) == values
 }

@@ -1,3 +1,4 @@
+// Aiming and turning the oval, by pointer and by touch.
 import test_tabs { css, open_tab }
 import ./model { figure }
 import ./steps { board, click_cell, drag_cells, is_aimed_at, open_device, point_at_cell, text_of }

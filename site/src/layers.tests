@@ -1,3 +1,4 @@
+// What each of the map's layers draws.
 import test_tabs { BrowserTab, css, open_tab, wait }
 import ./model { hits, percent_on }
 import ./rules/grid { Spot }

@@ -99,6 +99,9 @@ pub fn cells_drawn(tab: BrowserTab, selector: Str) -> List<Spot> {
   cells
 }
 
+// The aim error and the ceiling, as their controls show them.
+pub fn settings(tab: BrowserTab) -> Text { "{tab.value("Aim error")}|{tab.value("Ceiling (%)")}" }
+
 pub fn set_ceiling(tab: BrowserTab, percent: Str) {
   tab.type("Ceiling (%)", percent)
   tab.press("tab")

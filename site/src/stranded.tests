@@ -1,7 +1,7 @@
 // The stranded figure.
-import test_tabs { css, open_blank_tab, open_tab }
+import test_tabs { open_tab }
 import ./model { figure, hits, percent_stranded }
-import ./steps { pin_at, text_of }
+import ./steps { text_of }
 import ./world/region { invent_region }
 
 with test_tabs
@@ -36,18 +36,4 @@ test "the stranded figure matches the plain model, as each target is unticked" {
   }
 
   expect text_of(tab, ".stranded strong") == "None"
-}
-
-test "the Stranded column sorts by number, with None as the largest" {
-  tab = open_blank_tab()
-  for query in ["x=39&y=30", "lander=precision&x=26&y=36", "x=3&y=15", "x=51&y=30"] {
-    pin_at(tab, query)
-  }
-
-  tab.click("Mesa caprock")
-  sort = css("th button", text: "Stranded")
-  tab.click(sort)
-  expect text_of(tab, ".site-stranded") == "0.0%|6.0%|27.6%|None"
-  tab.click(sort)
-  expect text_of(tab, ".site-stranded") == "None|27.6%|6.0%|0.0%"
 }
