@@ -38,7 +38,7 @@ test "a refusal says what's allowed, keeps the old ceiling and starts no search"
 
 test "a typed ceiling that isn't allowed changes nothing, and its keys aren't shortcuts" {
   tab = open_tab("/")
-  for typed in ["20.1", "-1", "7.25", "low", ""] {
+  for typed in ["20.1", "-1", "7.25", "low", "", "1,000e-2"] {
     set_ceiling(tab, typed)
     expect has_ceiling(tab, "5.0")
   }

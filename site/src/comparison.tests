@@ -1,7 +1,7 @@
 // The table and the chart that compare the pinned sites. Their verdicts are in verdicts.tests.
 import test_tabs { BrowserTab, css, open_blank_tab, open_tab }
 import ./model { figure }
-import ./steps { pin_at, text_of, translation_of }
+import ./steps { pin_at, search, text_of, translation_of }
 
 with test_tabs
 
@@ -53,6 +53,34 @@ test "the Stranded column sorts by number, with None as the largest" {
   expect text_of(tab, ".site-stranded") == "0.0%|6.0%|27.6%|None"
   tab.click(sort)
   expect text_of(tab, ".site-stranded") == "None|27.6%|6.0%|0.0%"
+}
+
+test "the table sorts by the off-aim risk, the fit, the verdict and the drive" {
+  set_time_limit(120s)
+  tab = open_tab("/")
+  search(tab)
+  tab.click("Pin all")
+  tab.click("Pin this site")
+  for (column, order) in [
+    ("Off aim", "6|2|4|5|1|3|7"),
+    ("Verdict", "1|6|2|3|4|5|7"),
+    ("Fit", "6|2|4|5|1|3|7"),
+    ("Typical drive", "1|6|2|3|7|4|5"),
+  ] {
+    tab.click(css(".compared th button", text: column))
+    expect text_of(tab, ".pin-number") == order
+  }
+}
+
+test "a pin's row gives the figures that the panel does" {
+  tab = open_tab("/?region=23&x=90&y=40&heading=80&skip=spring&error=500")
+  tab.click("Pin this site")
+  expect text_of(tab, ".risk output, .off-aim strong, .stranded strong, .drives output")
+    == "5.8%|18.9%|0.1%|10.6 km"
+  expect text_of(tab, ".site-risk, .site-off-aim, .site-stranded, .site-drive, .site-reach")
+    == "5.8%|18.9%|0.1%|10.6 km|2 of 4"
+  expect text_of(tab, ".fit > *") == "Doesn't fit|Exposure 19.0% is over the 5.0% ceiling"
+  expect text_of(tab, ".site-fit > *") == "Doesn't fit|Exposure 19.0% is over 5.0%"
 }
 
 test "the chart puts a site where its axes say that its figures are" {

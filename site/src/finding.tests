@@ -1,5 +1,5 @@
 // Searches of the map, and the candidates that they list.
-import test_tabs { BrowserTab, css, open_tab, wait }
+import test_tabs { BrowserTab, becomes_true, css, open_tab, wait }
 import ./model { figure }
 import ./steps { finish_search, is_aimed_at, open_with_pins, search, set_ceiling, text_of }
 
@@ -266,4 +266,27 @@ test "moving, turning and pinning the oval neither end a search nor clear its ca
     if not is_over { finish_search(tab) }
     expect listed(tab) == first_six
   }
+}
+
+test "a tick clears the candidates but not the risk map, and a turn does the opposite" {
+  set_time_limit(120s)
+  tab = open_tab("/")
+  tab.click("Risk map")
+  expect becomes_true(5s, () => tab.is_visible("Risk if aimed there"))
+  search(tab)
+  always(
+    () => not tab.is_visible("Working it out…"),
+    () => {
+      tab.click("Mesa caprock")
+      wait(300ms)
+    },
+  )
+
+  expect listed(tab).is_empty() and tab.count(css(".bands:not(.stale)")) == 1
+
+  search(tab)
+  tab.press("e")
+  expect tab.is_visible("Working it out…")
+  expect becomes_true(5s, () => tab.is_visible("Risk if aimed there"))
+  expect listed(tab) == first_six
 }

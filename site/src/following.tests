@@ -73,6 +73,20 @@ test "the view follows the slide to safer ground, and its Undo" {
   expect is_aimed_at(tab, 146, 64)
 }
 
+test "a slide that only turns the oval leaves the view alone, as does its Undo" {
+  set_time_limit(120s)
+  tab = open_zoomed(address: "/?lander=precision&x=170&y=124&heading=62")
+  tab.click("Pin this site")
+  before = view_of(tab)
+  expect not has_aim(tab, before)
+  tab.click("Find safer ground")
+  expect becomes_true(5s, () => tab.is_visible("Undo"))
+  expect tab.value("Heading") == "61" and view_of(tab) == before
+  tab.click("Undo")
+  expect tab.value("Heading") == "62" and view_of(tab) == before
+  expect_followed(tab, () => tab.click("Go to site 1"), goes_to_site: true)
+}
+
 test "a drag out of view leaves the view alone, but a key that moves the held oval doesn't" {
   set_time_limit(120s)
   tab = open_zoomed()

@@ -31,6 +31,39 @@ test "a click on a candidate's tag goes there, and the oval can then be dragged 
   expect is_aimed_at(tab, 89, 70)
 }
 
+// Pointing at the map, or at anything on it, would first scroll that into the window.
+fn click_in_place(tab: BrowserTab, selector: Str) {
+  box = tab.bounding_box(css(selector))
+  tab.point_at(html, box.x + box.width / 2.0, scrolled(tab) + box.y + box.height / 2.0)
+  tab.pointer_down()
+  tab.pointer_up()
+}
+
+test "a mark on the map scrolls only to the aim, but a list brings the whole map into the window" {
+  set_time_limit(120s)
+  tab = open_tab("/")
+  tab.resize(1280, 900)
+  search(tab)
+  tab.click("Pin all")
+  tab.click("Go to candidate A")
+  tab.scroll_by(html, 0.0, 150.0 - scrolled(tab))
+  expect scrolled(tab) == 150.0 and tab.bounding_box(frame).y < 0.0
+
+  click_in_place(tab, ".candidate-mark[transform='translate(89.5 50.5)'] rect")
+  expect is_aimed_at(tab, 89, 50) and scrolled(tab) == 150.0
+  click_in_place(tab, ".pinned[transform='translate(167.5 45.5)'] .marker")
+  expect is_aimed_at(tab, 167, 45) and tab.is_visible("Pinned as site 4") and scrolled(tab) == 150.0
+
+  for label in ["Go to candidate C", "Go to site 4"] {
+    tab.focus(label)
+    tab.scroll_by(html, 0.0, 150.0 - scrolled(tab))
+    expect scrolled(tab) == 150.0
+    tab.press("enter")
+    box = tab.bounding_box(frame)
+    expect 0.0 <= box.y.round() <= 900.0 - box.height
+  }
+}
+
 test "going to a site scrolls the page back to the map's frame, whatever part of the map it shows" {
   set_time_limit(120s)
   tab = open_zoomed()

@@ -1,6 +1,6 @@
 // What the page's address holds, and what a link opens.
 import test_tabs { css, open_tab, wait }
-import ./steps { is_aimed_at, set_ceiling, settings, text_of }
+import ./steps { is_aimed_at, open_device, set_ceiling, settings, text_of }
 
 with test_tabs
 
@@ -70,4 +70,30 @@ test "a link's setting that's unreadable or not allowed gives the starting value
     ("error=&ceiling=NaN", "300|5.0"),
   )
   expect settings(open_tab("/?{query}")) == values
+}
+
+test "a link's ceiling is read more strictly than a typed one, even where a comma is a decimal mark" {
+  set_time_limit(120s)
+  (linked, shown) = each(("2.50", "2.5"), ("1e1", "10.0"), ("2,5", "5.0"), ("３．５", "5.0"))
+  tab = open_device("/?ceiling={linked}", language: each("en-US", "de-DE"))
+  expect tab.value("Ceiling (%)") == shown
+}
+
+test "a link unticks the targets that it names, as their boxes do, and drops any other name" {
+  is_linked = each(true, false)
+  tab = open_tab(if is_linked { "/?skip=lava-bogus-spring" } else { "/" })
+  if not is_linked {
+    for label in ["Lava outcrop", "Hot spring"] { tab.click(label) }
+  }
+
+  expect text_of(tab, ".drives .headline :is(small, output)")
+    == "Mean for the 2 in reach, of 3 ticked|6.9 km"
+  wait(210ms)
+  expect tab.address().ends_with("&skip=lava-spring")
+}
+
+test "a link opens the last region, but none beyond it" {
+  expect text_of(open_tab("/?region=10000"), ".region small") == "Region 1"
+  last = open_tab("/?region=9999")
+  expect text_of(last, ".region small") == "Region 9999" and last.is_disabled("Next region")
 }

@@ -18,6 +18,17 @@ test "test landings are counted as they're drawn, leave the risk alone, and go w
   expect tab.count(css(".landings g")) == 0 and text_of(tab, ".outcome strong") == ""
 }
 
+test "test landings come back when the oval does" {
+  tab = open_tab("/")
+  tab.click("Fly 100 landings")
+  safe = tab.count(css(".landings circle"))
+  tab.press_in(css("#oval"), "right")
+  expect tab.count(css(".landings g")) == 0
+  tab.press("left")
+  expect tab.count(css(".landings g")) == 100 and tab.count(css(".landings circle")) == safe
+  expect text_of(tab, ".outcome strong") == "{safe} of 100"
+}
+
 test "no test landing on unsurveyed ground is drawn or counted as safe" {
   // This oval has no safe cell, and most of it is unsurveyed.
   tab = open_tab("/?region=24&lander=precision&x=0&y=35&heading=62")

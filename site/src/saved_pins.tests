@@ -17,6 +17,15 @@ test "a saved heading outside the corridor is scored and drawn at the corridor's
   expect tab.count(css(".site-name")) == 0
 }
 
+test "two pins that the corridor turns alike are both listed, and the oval is on only the first" {
+  tab = open_with_saved([saved_pin(2, 100, heading: 170), saved_pin(1, 100, heading: 160)])
+  tab.click("Go to site 2")
+  expect text_of(tab, ".pin-number") == "1|2"
+  expect text_of(tab, "[aria-current='true'] .pin-number") == "1"
+  panel = text_of(tab, "aside output")
+  expect text_of(tab, ".site-risk, .site-drive") == "{panel}|{panel}"
+}
+
 test "a saved pin that's off the map, or has no real heading, is never scored" {
   (x, heading, sites) = each((239, 68, 1), (240, 68, 0), (146, 181, 0))
   tab = open_with_saved([saved_pin(1, x, y: 64, lander: "guided", heading: heading)])

@@ -50,8 +50,8 @@ pub fn swipe(tab: BrowserTab, x: F64, y: F64, down: F64) {
 }
 
 // The view starts on the middle of the map. At full zoom it's 60 cells by 40.
-pub fn open_zoomed(times: Int = 2) -> BrowserTab {
-  tab = open_tab("/")
+pub fn open_zoomed(address: Str = "/", times: Int = 2) -> BrowserTab {
+  tab = open_tab(address)
   tab.set_reduced_motion(true)
   for _ in 0..times { tab.click("Zoom in") }
   tab
