@@ -1,9 +1,9 @@
-// The keyboard's shortcuts. The arrow keys aren't among them, since they belong to the oval only
-// while it has the focus.
+// The keyboard's shortcuts, and the arrow keys that move the oval.
 import widgets/shortcuts { Command, Listener }
 import ./guide
 import ./map/dragging
 import ./map/layers { Layer }
+import ./map/viewport
 import ./planner
 import ./rehearsal
 import ./settling
@@ -38,4 +38,21 @@ pub fn press(event: KeyEvent) {
     :cancel_drag => dragging.cancel()
     :guide => guide.open()
   }
+}
+
+// The arrow keys aren't shortcuts, since they belong to the oval only while it has the focus.
+pub fn press_arrow(event: KeyEvent) {
+  if event.ctrl or event.alt or event.meta { return }
+
+  (east, south) = match event.key {
+    "ArrowLeft" => (-1, 0)
+    "ArrowRight" => (1, 0)
+    "ArrowUp" => (0, -1)
+    "ArrowDown" => (0, 1)
+    else => return
+  }
+
+  event.prevent_default()
+  cells = if event.shift { 10 } else { 1 }
+  viewport.step_by_key(east * cells, south * cells)
 }

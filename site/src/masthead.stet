@@ -3,6 +3,7 @@ import browser
 import icons { Icon }
 import widgets/toasts
 import ./guide
+import ./map/viewport
 import ./planner
 import ./world/region { RegionNumber, last_region }
 
@@ -52,7 +53,9 @@ view RegionPicker() {
 }
 
 fn step_region(step: Int) {
-  if RegionNumber.of(planner.region.number + step) is some(number) { planner.open_region(number) }
+  if RegionNumber.of(planner.region.number + step) is some(number) {
+    viewport.open_region_and_follow(number)
+  }
 }
 
 fn copy_link() {

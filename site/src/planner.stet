@@ -1,5 +1,6 @@
 // The page's state: the region, the oval's place in it, the targets that matter and the two
-// settings. Every figure is derived from those.
+// settings. Every figure is derived from those. Nothing here pans the map or scrolls the page, so
+// to move the oval and show where it went, use map/viewport.stet.
 import ./link
 import ./rules/clearance as clearances
 import ./rules/fit { Ceiling }
@@ -19,10 +20,6 @@ var chosen = link.linked_plan(first_plan(@region)).placement
 var left_out = link.linked_left_out()
 pub var aim_error: AimError = link.linked_aim_error() else 300
 pub var ceiling: Ceiling = link.linked_ceiling() else 50
-
-// How many times a site has been chosen, or anything but a drag has moved the aim. The map's view
-// follows each of those.
-pub var jumps = 0
 
 // A plan keeps to its own corridor, so that has to be the region's.
 pub live plan = Plan(@region.corridor, @chosen)
@@ -96,20 +93,9 @@ pub fn open_region(number: RegionNumber) {
   place(first_plan(@region).flown_by(lander).placement)
 }
 
-pub fn place(wanted: Placement) {
-  if wanted.aim != @chosen.aim { @jumps += 1 }
-  @chosen = wanted
-}
+pub fn place(wanted: Placement) { @chosen = wanted }
 
-// This is a jump even if the oval is there already, since the view may have been panned away.
-pub fn go_to(site: Placement) {
-  @jumps += 1
-  @chosen = site
-}
-
-pub fn aim_at(spot: Spot) { place(@plan.aimed_at(spot).placement) }
-
-pub fn drag_to(spot: Spot) { @chosen = @plan.aimed_at(spot).placement }
+pub fn aim_at(spot: Spot) { @chosen = @plan.aimed_at(spot).placement }
 
 pub fn turn_to(degrees: Int) { @chosen = @plan.turned_to(degrees).placement }
 

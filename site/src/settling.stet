@@ -1,6 +1,7 @@
 // Slides the oval to safer ground, a step at a time, so that it can be watched.
 import widgets/toasts
 import ./map/dragging
+import ./map/viewport
 import ./planner
 import ./rules/placement { Placement }
 import ./rules/search { safer_step }
@@ -11,7 +12,7 @@ pub action settle() {
 
   (region, start, risk_at_start) = (planner.region.number, planner.placement, planner.risk)
   while safer_step(planner.region.terrain, planner.plan) is some(next) {
-    planner.place(next.placement)
+    viewport.place_and_follow(next.placement)
     await sleep(45ms)
 
     // Anything that the person does to the oval takes over.
@@ -37,7 +38,7 @@ action offer_undo(message: Text, region: Int, start: Placement) {
   restart if running
 
   if await toasts.show_with_button(message, "Undo", kind: :success, duration: 6s) {
-    if planner.region.number != region { planner.open_region(region) }
-    planner.place(start)
+    if planner.region.number != region { viewport.open_region_and_follow(region) }
+    viewport.place_and_follow(start)
   }
 }

@@ -1,6 +1,7 @@
 // The candidates, in their order.
 import fields
 import extra/data_table { column }
+import ../map/viewport
 import ../planner
 import ../words
 import ./searching { Candidate }
@@ -48,10 +49,7 @@ view CandidateName(candidate: Candidate) {
     class="plain candidate-name"
     aria-label="Go to candidate {candidate.name}"
     aria-current={planner.placement == candidate.placement}
-    on.click={
-      planner.go_to(candidate.placement)
-      Window.scroll_into_view("map-frame")
-    }
+    on.click={viewport.go_to_from_list(candidate.placement)}
   >
     <span class="tag">{candidate.name}</span>
     <span>

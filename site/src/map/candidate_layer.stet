@@ -3,6 +3,7 @@ import ../finder/searching { Candidate, safest_name }
 import ../planner
 import ../sites/pins
 import ./tags { Tag, arrange, half_height }
+import ./viewport
 
 pub view CandidateMarks() {
   live arranged =
@@ -27,10 +28,7 @@ pub view CandidateMarks() {
           rx="0.5"
           role="presentation"
           on.pointerdown={event.stop_propagation()}
-          on.click={
-            planner.go_to(candidate.placement)
-            Window.scroll_into_view("aim-band")
-          }
+          on.click={viewport.go_to_from_map(candidate.placement)}
         />
         <text x={tag.east} y={tag.south + 1.1}>{candidate.name}</text>
       </g>

@@ -1,9 +1,10 @@
-// What the pointer and the arrow keys do to the oval.
+// What the pointer does to the oval.
 import browser
 import ../planner
 import ../rules/grid { Spot }
 import ../rules/placement { Placement, map_columns, map_rows }
 import ../world/landforms { Point }
+import ./viewport
 
 pub type Part = body | handle
 
@@ -84,7 +85,7 @@ pub fn move(event: PointerEvent) {
 
   point = point_of(event)
   match held.part {
-    :body => planner.drag_to(
+    :body => planner.aim_at(
       held.before.aim.plus(whole(point.x - held.start.x), whole(point.y - held.start.y))
     )
     :handle => {
@@ -101,7 +102,7 @@ pub fn release(event: PointerEvent) {
   if @drag?.pointer == event.id { @drag = none }
   watch_tap(event)
   if @tap.take() is some(pressed) and pressed.pointer == event.id {
-    planner.aim_at(pressed.spot)
+    viewport.aim_and_follow(pressed.spot)
     Window.focus("oval")
   }
 }
@@ -109,22 +110,5 @@ pub fn release(event: PointerEvent) {
 // Puts the oval back where the drag began.
 pub fn cancel() {
   @tap = none
-  if @drag.take() is some(held) { planner.place(held.before) }
-}
-
-pub fn press_key(event: KeyEvent) {
-  if event.ctrl or event.alt or event.meta { return }
-
-  (east, south) = match event.key {
-    "ArrowLeft" => (-1, 0)
-    "ArrowRight" => (1, 0)
-    "ArrowUp" => (0, -1)
-    "ArrowDown" => (0, 1)
-    else => return
-  }
-
-  event.prevent_default()
-  cells = if event.shift { 10 } else { 1 }
-  planner.aim_at(planner.placement.aim.plus(east * cells, south * cells))
-  Window.scroll_into_view("aim-band")
+  if @drag.take() is some(held) { viewport.place_and_follow(held.before) }
 }

@@ -1,4 +1,5 @@
 // The oval, the cells that are counted under it, its clearance, and the handles that turn it.
+import ../keys
 import ../planner
 import ../rules/grid { cell_meters }
 import ../rules/oval { scale_holding }
@@ -66,7 +67,7 @@ pub view Oval() {
         aria-label="Landing oval at {words.position(@placement.aim)}. The arrow keys move it."
         on.pointerdown={dragging.press_part(:body)}
         on.pointermove={}
-        on.keydown={dragging.press_key(event)}
+        on.keydown={keys.press_arrow(event)}
       />
       <Handle x={-@reach} class="back"/>
       <Handle x={@reach} class="front"/>

@@ -1,6 +1,6 @@
 // The pinned sites on the map. A click on one's number takes the oval there.
-import ../planner
 import ../sites/pins
+import ./viewport
 
 pub view PinnedOvals() {
   for site in pins.sites if site.number != pins.current {
@@ -19,10 +19,7 @@ pub view PinnedOvals() {
         r="2.95"
         role="presentation"
         on.pointerdown={event.stop_propagation()}
-        on.click={
-          planner.go_to(site.placement)
-          Window.scroll_into_view("aim-band")
-        }
+        on.click={viewport.go_to_from_map(site.placement)}
       />
     </g>
   }

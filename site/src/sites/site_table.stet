@@ -2,8 +2,8 @@
 import fields
 import icons { Icon }
 import extra/data_table { actions_column, column }
+import ../map/viewport
 import ../panel/fit_note { FitNote }
-import ../planner
 import ../rules/fit { exposure }
 import ../words
 import ./pins { Site }
@@ -98,10 +98,7 @@ view SiteName(site: Site) {
     class="plain site-name"
     aria-label="Go to site {site.number}"
     aria-current={pins.current == site.number}
-    on.click={
-      planner.go_to(site.placement)
-      Window.scroll_into_view("map-frame")
-    }
+    on.click={viewport.go_to_from_list(site.placement)}
   >
     <span class="pin-number">"{site.number}"</span>
     <span>
