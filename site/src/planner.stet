@@ -13,6 +13,7 @@ import ./rules/risk as risks { PerMille, Touchdown, touchdowns }
 import ./rules/score { Score }
 import ./rules/stranding { Goal }
 import ./rules/typical { Drive, drive }
+import ./sites/figures { Site }
 import ./world/region { Region, RegionNumber, Science, Target, invent_region }
 
 pub var region = invent_region(link.linked_region())
@@ -30,14 +31,30 @@ pub live under = touchdowns(@region.terrain, @placement)
 pub live risk = risks.risk(@under)
 pub live drives = drives_from(@under)
 pub live score = score_with(@under, @region.targets, @drives)
-pub live off_aim = off_aim_of(@placement)
+live off_aim = off_aim_of(@placement)
+pub live site = Site { placement: @placement, score: @score, off_aim: @off_aim }
 pub live clearance = clearances.clearance(@region.terrain, @placement.aim)
 
 live hazards = Hazards(@region.terrain)
 
-pub fn off_aim_of(other: Placement) -> PerMille { off_aim_risk(@hazards, other, @aim_error) }
+// The figures of other placements than the oval's, such as the pins or the candidates.
+pub helper assess(placements: [Placement]) {
+  // These are kept apart, since a tick changes only the first, and the aim error only the second.
+  live scores = Map.of(placements, it => (it, score_of(it)))
+  live off_aim_risks = Map.of(placements, it => (it, off_aim_of(it)))
 
-pub fn score_of(other: Placement) -> Score {
+  pub fn site_at(placement: Placement) -> Site {
+    Site {
+      placement,
+      score: @scores.get(placement) else panic("this placement wasn't assessed"),
+      off_aim: @off_aim_risks.get(placement) else panic("this placement wasn't assessed"),
+    }
+  }
+}
+
+fn off_aim_of(other: Placement) -> PerMille { off_aim_risk(@hazards, other, @aim_error) }
+
+fn score_of(other: Placement) -> Score {
   cells = touchdowns(@region.terrain, other)
   score_with(cells, @region.targets, drives_from(cells))
 }

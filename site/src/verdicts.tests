@@ -6,7 +6,8 @@ with test_tabs
 
 // Each row's number, risk, stranded figure, drive and verdict, in the table's order.
 fn rows(tab: BrowserTab) -> List<Text> {
-  cells = tab.texts(css(".pin-number, .site-risk, .site-stranded, .site-drive, .verdict"))
+  cells =
+    tab.texts(css(".compared :is(.pin-number, .site-risk, .site-stranded, .site-drive, .verdict)"))
   cells.chunks(5).map(row => row.join("|"))
 }
 

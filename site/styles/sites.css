@@ -14,9 +14,9 @@
 .compared :is(th, th button, .verdict.muted) { white-space: normal }
 @media (width >= 48rem) { .compared :is(th, td):not(:first-child) { padding-inline: 0.3rem } }
 
-.site-name, .candidate-name { display: flex; align-items: center; gap: 0.7rem; line-height: 1.3; text-align: start; white-space: nowrap }
-:is(.site-name, .candidate-name) small { display: block; color: var(--muted-foreground) }
-:is(.site-name, .candidate-name):hover span:last-child { text-decoration: underline }
+.site-button { display: flex; align-items: center; gap: 0.7rem; line-height: 1.3; text-align: start; white-space: nowrap }
+.site-button small { display: block; color: var(--muted-foreground) }
+.site-button:hover span:last-child { text-decoration: underline }
 [aria-current="true"] > :is(.pin-number, .tag) { outline: 2px solid white; outline-offset: 2px }
 .site-fit small { display: block; color: var(--muted-foreground); line-height: 1.25; white-space: normal }
 .site-risk, .site-off-aim, .site-stranded, .site-drive { font-weight: 600 }

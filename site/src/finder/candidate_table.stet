@@ -1,60 +1,45 @@
 // The candidates, in their order.
 import fields
 import extra/data_table { column }
-import ../map/viewport
 import ../planner
+import ../sites/figures { Figure }
+import ../sites/table_parts { FigureCell, SiteButton, figure_columns }
 import ../words
 import ./searching { Candidate }
 
-data Row { name: Text, risk: Text, off_aim: Text, stranded: Text, drive: Text, reached: Text }
+data Row { name: Text }
 
 Row is fields.Fields
 
-fn row_for(candidate: Candidate) -> Row {
-  score = candidate.score
-  Row {
-    name: candidate.name,
-    risk: words.percent(score.risk),
-    off_aim: words.percent(candidate.off_aim),
-    stranded: words.percent(score.stranded else panic("a candidate has a target in reach")),
-    drive: words.km(score.drive() else panic("a candidate has a target in reach")),
-    reached: "{score.targets_reached()} of {score.drives.size}",
-  }
-}
-
 pub view CandidateTable() {
-  live columns = [
-    column("name", "Candidate", sortable: false),
-    column("risk", "Risk", sortable: false, numeric: true),
-    column("off_aim", "Off aim", sortable: false, numeric: true),
-    column("stranded", "Stranded", sortable: false, numeric: true),
-    column("drive", "Typical drive", sortable: false, numeric: true),
-    column("reached", "In reach", sortable: false, numeric: true),
-  ]
-  live table = data_table.table(searching.candidates.map(row_for), row => row.name, @columns)
+  live columns = [column("name", "Candidate", sortable: false)] + figure_columns()
+  live rows = searching.candidates.map(it => Row { name: it.name })
+  live table = data_table.table(@rows, row => row.name, @columns)
 
   <data_table.Table table={@table} label="Candidates" class="candidates">
     view cell(row, field) {
-      if field != "name" {
-        <span class="figure">{@table.cell_text(row, field)}</span>
-      } else if searching.candidates.first_where(it => it.name == row.name) is some(candidate) {
-        <CandidateName candidate={candidate}/>
+      if searching.candidates.first_where(it => it.name == row.name) is some(candidate) {
+        <Cell candidate={candidate} field={field}/>
       }
     }
   </data_table.Table>
 }
 
-view CandidateName(candidate: Candidate) {
-  <button
-    class="plain candidate-name"
-    aria-label="Go to candidate {candidate.name}"
-    aria-current={planner.placement == candidate.placement}
-    on.click={viewport.go_to_from_list(candidate.placement)}
-  >
-    <span class="tag">{candidate.name}</span>
-    <span>
-      "{words.position(candidate.placement.aim)}"
-      <small>"Heading {candidate.placement.heading}°"</small>
-    </span>
-  </button>
+view Cell(candidate: Candidate, field: Str) {
+  Candidate { name, site } = candidate
+
+  if Figure.from_name(field) is some(figure) {
+    <FigureCell site={site} figure={figure}/>
+  } else {
+    <SiteButton
+      site={site}
+      class="candidate-name"
+      aria-label="Go to candidate {name}"
+      aria-current={planner.placement == site.placement}
+      summary={words.position(site.placement.aim)}
+      detail="Heading {site.placement.heading}°"
+    >
+      <span class="tag">{name}</span>
+    </SiteButton>
+  }
 }

@@ -83,7 +83,7 @@ view NextStep() {
       "Search again at {percent(lowest)}"
     </button>
     some(:done(:found(_, _))) => <button
-      on.click={pins.pin_all(searching.candidates.map(it => it.placement))}
+      on.click={pins.pin_all(searching.candidates.map(it => it.site.placement))}
     >
       <Icon name={icons.map_pin}/>"Pin all"
     </button>

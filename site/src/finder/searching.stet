@@ -5,9 +5,8 @@ import ../rules/fit { Ceiling }
 import ../rules/off_aim { AimError }
 import ../rules/oval { Lander }
 import ../rules/placement { Placement }
-import ../rules/risk { PerMille }
-import ../rules/score { Score }
 import ../rules/sweep { Brief, Progress, advance, start }
+import ../sites/figures { Site }
 import ../world/region { Science }
 
 data Question {
@@ -40,27 +39,23 @@ pub live progress = if @search is some(last) and last.question == @question {
 
 pub live is_under_way = @progress is some(:under_way(_))
 
-pub data Candidate { key name: Text, placement: Placement, score: Score, off_aim: PerMille }
+pub data Candidate { key name: Text, site: Site }
 
 pub const safest_name = "Safest"
 const letters: List<Text> = ["A", "B", "C", "D", "E"]
 
-pub live candidates: List<Candidate> = match @progress {
+live found: List<(Text, Placement)> = match @progress {
   some(:done(:found(ranked, safest))) => List.filled_by(
     ranked.size,
-    at => candidate(letters[at], ranked[at].placement),
-  ) + [candidate(safest_name, safest.placement)]
+    at => (letters[at], ranked[at].placement),
+  ) + [(Text(safest_name), safest.placement)]
   else => []
 }
 
-fn candidate(name: Str, placement: Placement) -> Candidate {
-  Candidate {
-    name,
-    placement,
-    score: planner.score_of(placement),
-    off_aim: planner.off_aim_of(placement),
-  }
-}
+live assessed = planner.assess(@found.map(((_, placement)) => placement))
+
+pub live candidates =
+  @found.map(((name, placement)) => Candidate { name, site: @assessed.site_at(placement) })
 
 pub fn begin() {
   if @has_targets and not @is_under_way { run(@question) }

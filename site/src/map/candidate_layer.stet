@@ -7,13 +7,13 @@ import ./viewport
 
 pub view CandidateMarks() {
   live arranged =
-    arrange(searching.candidates.map(tag_for), pins.sites.map(site => site.placement.aim))
+    arrange(searching.candidates.map(tag_for), pins.sites.map(pin => pin.site.placement.aim))
 
   for at, candidate in searching.candidates {
     tag = @arranged[at]
     <g
       class="candidate-mark"
-      class.current={candidate.placement == planner.placement}
+      class.current={candidate.site.placement == planner.placement}
       transform="translate({tag.aim.x}.5 {tag.aim.y}.5)"
       aria-hidden="true"
     >
@@ -28,7 +28,7 @@ pub view CandidateMarks() {
           rx="0.5"
           role="presentation"
           on.pointerdown={event.stop_propagation()}
-          on.click={viewport.go_to_from_map(candidate.placement)}
+          on.click={viewport.go_to_from_map(candidate.site.placement)}
         />
         <text x={tag.east} y={tag.south + 1.1}>{candidate.name}</text>
       </g>
@@ -38,5 +38,5 @@ pub view CandidateMarks() {
 
 fn tag_for(candidate: Candidate) -> Tag {
   half_width = if candidate.name == safest_name { 6.2 } else { half_height }
-  Tag { aim: candidate.placement.aim, half_width }
+  Tag { aim: candidate.site.placement.aim, half_width }
 }

@@ -15,9 +15,7 @@ pub view DriveCard() {
   <section class="drives" aria-labelledby="drive-title">
     <div class="headline">
       <h2 id="drive-title">"Typical drive"<small>{summary()}</small></h2>
-      <output>
-        if planner.score.drive() is some(meters) { {km(meters)} } else { "None" }
-      </output>
+      <output>{planner.site.shown(:drive)}</output>
     </div>
     <ul>
       for i, target in planner.region.targets key i {

@@ -1,18 +1,17 @@
 // Whether a placement fits the ceiling, and why, for the panel and for each pinned site.
 import ../planner
 import ../rules/fit { fit }
-import ../rules/risk { PerMille }
-import ../rules/score { Score }
+import ../sites/figures { Site }
 import ../words { percent }
 
-pub view FitNote(score: Score, off_aim: PerMille, is_brief: Bool = false) {
+pub view FitNote(site: Site, is_brief: Bool = false) {
   live ceiling = if is_brief {
     percent(planner.ceiling)
   } else {
     "the {percent(planner.ceiling)} ceiling"
   }
 
-  match fit(score, off_aim, planner.ceiling) {
+  match fit(site.score, site.off_aim, planner.ceiling) {
     :fits(exposure) => {
       <span class="badge success">"Fits"</span>
       <small>"Exposure {percent(exposure)} is within {@ceiling}"</small>

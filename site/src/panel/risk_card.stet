@@ -11,13 +11,13 @@ pub view RiskCard() {
   <section class="risk" aria-labelledby="risk-title">
     <div class="headline">
       <h2 id="risk-title">"Landing risk"<small>"Chance of ground not known to be safe"</small></h2>
-      <output>{percent(planner.risk)}</output>
+      <output>{planner.site.shown(:risk)}</output>
     </div>
     <p class="off-aim">
       <span>
         "Off-aim risk "<small>"if the aim is up to {planner.aim_error.with_commas()} m out"</small>
       </span>
-      <strong>{percent(planner.off_aim)}</strong>
+      <strong>{planner.site.shown(:off_aim)}</strong>
     </p>
     <div class="meter" aria-hidden="true">
       for share in @shares if share.cells > 0 {

@@ -1,6 +1,5 @@
 // How likely the current placement is to leave the rover cut off, and whether it then fits.
 import ../planner
-import ../words { percent }
 import ./fit_note { FitNote }
 
 pub view StrandedCard() {
@@ -10,8 +9,8 @@ pub view StrandedCard() {
         "Stranded"
         <small>"Chance of landing safely, but cut off from a ticked target in reach"</small>
       </h2>
-      <strong role="status">{planner.score.stranded.map(percent) else "None"}</strong>
+      <strong role="status">{planner.site.shown(:stranded)}</strong>
     </div>
-    <p class="fit"><FitNote score={planner.score} off_aim={planner.off_aim}/></p>
+    <p class="fit"><FitNote site={planner.site}/></p>
   </section>
 }

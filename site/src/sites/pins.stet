@@ -4,10 +4,9 @@ import widgets/toasts
 import ../planner
 import ../rules/pinboard { Pin, PinNumber, Pinboard, count_left_out, max_pins, read_pinboard }
 import ../rules/placement { Placement, Plan }
-import ../rules/risk { PerMille }
-import ../rules/score { Score }
+import ./figures { Site }
 
-pub data Site { key number: PinNumber, placement: Placement, score: Score, off_aim: PerMille }
+pub data PinnedSite { key number: PinNumber, site: Site }
 
 const storage_key = "landing-ellipse-pins"
 
@@ -19,31 +18,22 @@ live left_out = storage.slot(storage_key, 0, from_text: count_left_out)
 pub live are_some_left_out = @left_out.value > 0
 
 live pins_here = @board.value.pins.filter(pin => pin.region == planner.region.number)
+live placements = @pins_here.map(placement_of)
+live assessed = planner.assess(@placements)
 
-// What's saved may have been edited, so it goes through the corridor like any other placement.
-live placements = @pins_here.map(pin => Plan(planner.region.corridor, pin.placement).placement)
-
-// These are kept apart, since a tick changes only the first, and the aim error only the second.
-live scores = @placements.map(placement => planner.score_of(placement))
-live off_aim_risks = @placements.map(placement => planner.off_aim_of(placement))
-
-pub live sites = List.filled_by(@pins_here.size, at => site_at(at)).sorted_by(site => site.number)
+pub live sites = @pins_here
+  .map(pin => PinnedSite { number: pin.number, site: @assessed.site_at(placement_of(pin)) })
+  .sorted_by(pin => pin.number)
 
 // The number of the site that the oval is on.
-pub live current = @sites.first_where(site => site.placement == planner.placement)?.number
+pub live current = @sites.first_where(pin => pin.site.placement == planner.placement)?.number
 
-fn site_at(at: Int) -> Site {
-  Site {
-    number: @pins_here[at].number,
-    placement: @placements[at],
-    score: @scores[at],
-    off_aim: @off_aim_risks[at],
-  }
-}
+// What's saved may have been edited, so it goes through the corridor like any other placement.
+fn placement_of(pin: Pin) -> Placement { Plan(planner.region.corridor, pin.placement).placement }
 
 // The safest of the sites that beat this one.
 pub fn beaten_by(site: Site) -> PinNumber? {
-  @sites[try site.score.beaten_by(@sites.map(other => other.score))].number
+  @sites[try site.score.beaten_by(@sites.map(pin => pin.site.score))].number
 }
 
 pub fn pin_current() {

@@ -2,11 +2,12 @@
 import fields
 import icons { Icon }
 import extra/data_table { actions_column, column }
-import ../map/viewport
 import ../panel/fit_note { FitNote }
 import ../rules/fit { exposure }
 import ../words
-import ./pins { Site }
+import ./figures { Figure }
+import ./pins { PinnedSite }
+import ./table_parts { FigureCell, SiteButton, figure_columns }
 
 // These are the values that the columns sort by.
 data Row {
@@ -26,10 +27,11 @@ Row is fields.Fields
 // "None" sorts as the largest.
 const no_figure = 1_000_000_000
 
-fn row_for(site: Site) -> Row {
+fn row_for(pin: PinnedSite) -> Row {
+  PinnedSite { number, site } = pin
   Row {
-    number: site.number,
-    site: site.number.zero_pad(2),
+    number,
+    site: number.zero_pad(2),
     risk: site.score.risk,
     off_aim: site.off_aim,
     stranded: site.score.stranded else no_figure,
@@ -41,69 +43,47 @@ fn row_for(site: Site) -> Row {
 }
 
 pub view SiteTable() {
-  live columns = [
-    column("site", "Site"),
-    column("risk", "Risk", numeric: true),
-    column("off_aim", "Off aim", numeric: true),
-    column("stranded", "Stranded", numeric: true),
-    column("drive", "Typical drive", numeric: true),
-    column("reached", "In reach", numeric: true),
-    column("exposure", "Fit"),
-    column("beaten_by", "Verdict"),
-    actions_column("Remove"),
-  ]
+  live columns = [column("site", "Site")]
+    + figure_columns(sortable: true)
+    + [column("exposure", "Fit"), column("beaten_by", "Verdict"), actions_column("Remove")]
   live table =
     data_table.table(pins.sites.map(row_for), row => "{row.number}", @columns, default_sort: "risk")
 
   <data_table.Table table={@table} label="Pinned sites">
     view cell(row, field) {
-      if pins.sites.first_where(it => it.number == row.number) is some(site) {
-        <Cell site={site} field={field}/>
+      if pins.sites.first_where(it => it.number == row.number) is some(pin) {
+        <Cell pin={pin} field={field}/>
       }
     }
   </data_table.Table>
 }
 
-view Cell(site: Site, field: Str) {
+view Cell(pin: PinnedSite, field: Str) {
+  PinnedSite { number, site } = pin
+
   match field {
-    "site" => <SiteName site={site}/>
-    "risk" => <span class="site-risk">{words.percent(site.score.risk)}</span>
-    "off_aim" => <span class="site-off-aim">{words.percent(site.off_aim)}</span>
-    "stranded" => <span class="site-stranded">
-      {site.score.stranded.map(words.percent) else "None"}
-    </span>
-    "drive" => <span class="site-drive">{site.score.drive().map(words.km) else "None"}</span>
-    "reached" => <span class="site-reach">
-      "{site.score.targets_reached()} of {site.score.drives.size}"
-    </span>
-    "exposure" => <span class="site-fit">
-      <FitNote score={site.score} off_aim={site.off_aim} is_brief={true}/>
-    </span>
+    "site" => <SiteButton
+      site={site}
+      class="site-name"
+      aria-label="Go to site {number}"
+      aria-current={pins.current == number}
+      summary="{site.placement.lander.label}, heading {site.placement.heading}°"
+      detail={words.position(site.placement.aim)}
+    >
+      <span class="pin-number">"{number}"</span>
+    </SiteButton>
+    _ if Figure.from_name(field) is some(figure) => <FigureCell site={site} figure={figure}/>
+    "exposure" => <span class="site-fit"><FitNote site={site} is_brief={true}/></span>
     "beaten_by" => match pins.beaten_by(site) {
       some(rival) => <span class="verdict muted">"Beaten by site {rival}"</span>
       none => <span class="verdict badge primary">"Unbeaten"</span>
     }
     else => <button
       class="ghost icon small"
-      aria-label="Remove site {site.number}"
-      on.click={pins.remove(site.number)}
+      aria-label="Remove site {number}"
+      on.click={pins.remove(number)}
     >
       <Icon name={icons.x}/>
     </button>
   }
-}
-
-view SiteName(site: Site) {
-  <button
-    class="plain site-name"
-    aria-label="Go to site {site.number}"
-    aria-current={pins.current == site.number}
-    on.click={viewport.go_to_from_list(site.placement)}
-  >
-    <span class="pin-number">"{site.number}"</span>
-    <span>
-      "{site.placement.lander.label}, heading {site.placement.heading}°"
-      <small>{words.position(site.placement.aim)}</small>
-    </span>
-  </button>
 }

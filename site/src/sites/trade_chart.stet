@@ -16,7 +16,7 @@ fn step_for(most: Int, steps: [Int]) -> Int {
 }
 
 pub view TradeChart() {
-  live scores = pins.sites.map(site => site.score) + [planner.score]
+  live scores = pins.sites.map(pin => pin.site.score) + [planner.score]
   live risk_step = step_for(@scores.map(it => it.risk).max() else 0, [10, 20, 50, 100, 150, 250])
   live drive_step = step_for(@scores.filter_map(it => it.drive()).max() else 0, [
     1000, 2000, 3000, 5000, 10_000, 20_000,
@@ -48,17 +48,20 @@ pub view TradeChart() {
           stroke-dasharray={if is_marked(planner.score) { dashes } else { none }}
         />
       }
-      for site in pins.sites {
-        if place(site.score) is some(transform) {
+      for pin in pins.sites {
+        if place(pin.site.score) is some(transform) {
           <g
             class="dot"
-            class.beaten={pins.beaten_by(site) is not none}
-            class.marked={is_marked(site.score)}
-            data-site={site.number}
+            class.beaten={pins.beaten_by(pin.site) is not none}
+            class.marked={is_marked(pin.site.score)}
+            data-site={pin.number}
             transform={transform}
           >
-            <circle r="9.5" stroke-dasharray={if is_marked(site.score) { dashes } else { none }}/>
-            <text y="4">"{site.number}"</text>
+            <circle
+              r="9.5"
+              stroke-dasharray={if is_marked(pin.site.score) { dashes } else { none }}
+            />
+            <text y="4">"{pin.number}"</text>
           </g>
         }
       }
@@ -68,7 +71,7 @@ pub view TradeChart() {
       if @scores.any(score => is_marked(score)) {
         " A dashed dot or ring reaches fewer ticked targets than another here."
       }
-      if pins.sites.any(site => site.score.drive() is none) {
+      if pins.sites.any(pin => pin.site.score.drive() is none) {
         " Sites with no target in reach are left out."
       }
     </figcaption>
