@@ -2,12 +2,12 @@
 // a reload or a shared link brings back the same figures. Whatever is missing from an address, or
 // can't be read, is left as it would start.
 import router
+import ./rules/ceiling_text { read_ceiling, write_ceiling }
 import ./rules/fit { Ceiling }
 import ./rules/grid { Spot }
 import ./rules/off_aim { AimError }
 import ./rules/oval { Lander }
 import ./rules/placement { Placement, Plan }
-import ./words { Percent }
 import ./world/region { RegionNumber, Science }
 
 fn number_in(name: Str) -> Int? { (try router.query(name)).to_int() }
@@ -23,9 +23,7 @@ pub fn linked_plan(usual: Plan) -> Plan {
 
 pub fn linked_aim_error() -> AimError? { AimError.of(try number_in("error")) }
 
-pub fn linked_ceiling() -> Ceiling? {
-  Ceiling.of((try Percent.read(try router.query("ceiling"))).units)
-}
+pub fn linked_ceiling() -> Ceiling? { read_ceiling(try router.query("ceiling")) }
 
 pub fn linked_left_out() -> List<Science> {
   (router.query("skip") else "").split('-').list().filter_map(name => Science.from_name(name))
@@ -40,7 +38,7 @@ pub fn write_address(
 ) {
   Placement { lander, aim, heading } = placement
   skip = left_out.map(science => science.name).join("-")
-  percent = Percent.units(ceiling)
+  percent = write_ceiling(ceiling)
   router.replace(
     "?region={region}&lander={lander.name}&x={aim.x}&y={aim.y}&heading={heading}&error={error}&ceiling={percent}&skip={skip}"
   )

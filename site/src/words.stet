@@ -13,9 +13,6 @@ pub table name_of(ground: Ground) -> Str {
 
 fn tenths(count: Int) -> Text { "{count / 10}.{count % 10}" }
 
-// A chance as people write it. Its units are tenths of a percent.
-pub type Percent = Decimal(1)
-
 pub fn percent(per_mille: Int) -> Text { "{tenths(per_mille)}%" }
 
 pub fn km_figure(meters: Int) -> Text { tenths(tenths_of_km(meters)) }

@@ -4,9 +4,10 @@ import ../planner
 import ../rules/fit { max_ceiling }
 import ../sites/pins
 import ../words { percent }
+import ./aim_error_field { AimErrorField }
 import ./candidate_table { CandidateTable }
+import ./ceiling_field { CeilingField, Refusal }
 import ./searching
-import ./settings { Refusal, Settings }
 
 pub view Finder() {
   <section class="finder" aria-labelledby="finder-title" tabindex="-1">
@@ -17,8 +18,9 @@ pub view Finder() {
         "which is its off-aim risk plus stranded, is at most the ceiling."
       </small>
     </h2>
-    <form on.submit={if settings.is_refused { settings.show_refusal() } else { searching.begin() }}>
-      <Settings/>
+    <form on.submit={submit()}>
+      <AimErrorField/>
+      <CeilingField/>
       <button
         id="search"
         class="primary"
@@ -52,6 +54,8 @@ pub view Finder() {
     if not searching.candidates.is_empty() { <CandidateTable/> }
   </section>
 }
+
+fn submit() { ceiling_field.unless_refused(() => searching.begin()) }
 
 fn summary() -> Text {
   if not searching.has_targets { return "Tick at least one target to search." }
