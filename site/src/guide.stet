@@ -2,7 +2,7 @@
 import widgets/dialog { Dialog }
 import widgets/shortcuts
 import ./keys
-import ./rules/clearance { step_meters }
+import ./rules/clearance { rounding_meters }
 import ./rules/grid { cell_meters }
 import ./rules/sweep { heading_step }
 import ./rules/terrain { rover_slope_limit }
@@ -50,7 +50,7 @@ view Explanation() {
     "The solid green circle shows how far the safe ground runs around the aim: to the nearest cell "
     "that isn't Safe, under the oval or not. Unsurveyed ground ends it too, as does the map's edge. "
     "It's measured in a straight line between the cells' centers, and rounded down to "
-    "{step_meters} m. The panel names that cell's class, or the first in the list if several are "
+    "{rounding_meters} m. The panel names that cell's class, or the first in the list if several are "
     "exactly as near. An aim that isn't on safe ground has no clearance, and no circle. The clearance "
     "plays no part in a fit, a verdict or the search."
   </p>

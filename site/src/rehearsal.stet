@@ -1,4 +1,5 @@
-// A batch of test landings, which is shown until the oval moves.
+// A batch of test landings. The last one is shown whenever the oval is where it was flown, so it
+// goes when the oval moves, and comes back if the oval does.
 import ./planner
 import ./rules/placement { Placement }
 import ./rules/trials { Landing, fly }

@@ -4,7 +4,7 @@ import ./map/dragging
 import ./map/viewport
 import ./planner
 import ./rules/placement { Placement }
-import ./rules/search { safer_step }
+import ./rules/safer_ground { safer_step }
 import ./words { percent }
 
 pub action settle() {

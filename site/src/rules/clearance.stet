@@ -2,7 +2,7 @@
 import ./grid { Spot, cell_meters }
 import ./terrain { Ground, Terrain }
 
-pub const step_meters = 10
+pub const rounding_meters = 10
 
 // `meters` is zero if the aim's own cell isn't safe.
 pub data Clearance { meters: Int, ended_by: Ground }
@@ -56,7 +56,7 @@ pub fn clearance(terrain: Terrain, aim: Spot) -> Clearance {
     }
   }
 
-  meters = (cell_meters * cell_meters * least).isqrt().round_down(step_meters)
+  meters = (cell_meters * cell_meters * least).isqrt().round_down(rounding_meters)
   Clearance { meters, ended_by }
 }
 

@@ -58,7 +58,7 @@ pub fn meters_from(distances: Distances, spot: Spot) -> Int? { try distances.get
 
 data Lead { meters: Int, spot: Spot }
 
-fn is_nearer(a: Lead, b: Lead) -> Bool { a.meters < b.meters }
+fn is_shorter(a: Lead, b: Lead) -> Bool { a.meters < b.meters }
 
 // This is Dijkstra's algorithm, working outward from the target.
 pub fn distances_to(terrain: Terrain, target: Spot) -> Distances {
@@ -69,14 +69,14 @@ pub fn distances_to(terrain: Terrain, target: Spot) -> Distances {
   distances.set(target, 0)
 
   var leads = Heap<Lead>()
-  leads.push(Lead { meters: 0, spot: target }, is_nearer)
+  leads.push(Lead { meters: 0, spot: target }, is_shorter)
   loop {
     // Every distance so far is that of a real drive, and every cell that could still shorten a
     // neighbor's is among the leads.
     invariant is_sound(terrain, target, distances)
     invariant every spot: Spot { is_in_hand(terrain, distances, leads.items(), spot) }
 
-    lead = leads.pop(is_nearer) else return distances
+    lead = leads.pop(is_shorter) else return distances
     if meters_from(distances, lead.spot) != lead.meters { continue }
 
     around = neighbors(lead.spot)
@@ -95,7 +95,7 @@ pub fn distances_to(terrain: Terrain, target: Spot) -> Distances {
 
       spec (before, waiting) = (distances, leads.items())
       distances.set(next, meters)
-      leads.push(Lead { meters, spot: next }, is_nearer)
+      leads.push(Lead { meters, spot: next }, is_shorter)
       proof stays_in_hand(terrain, before, distances, waiting, leads.items(), next)
     }
   }

@@ -2,7 +2,7 @@
 import ./grid { Grid, Spot }
 import ./oval { Patch }
 import ./placement { map_columns, map_rows }
-import ./risk { hazard_weight, is_hazard, risk_at, rounded_up }
+import ./risk { hazard_weight, is_hazard, per_mille_up, risk_at }
 import ./terrain { Terrain }
 
 // No oval reaches more cells than this beyond the map's edge, even with the largest error of aim.
@@ -51,5 +51,5 @@ pub fn Hazards.risks_along(self, patches: [Patch], first: Spot, count: Size) -> 
   }
 
   whole = patches.sum(patch => Int(patch.weight))
-  weights.map(weight => rounded_up(weight, whole))
+  weights.map(weight => per_mille_up(weight, whole))
 }

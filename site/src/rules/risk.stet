@@ -47,8 +47,8 @@ pub spec fn weight_of(placement: Placement, spot: Spot) -> Int {
   )
 }
 
-// A search that tries many aims can work out the footprint once, and call this for each.
-pub fn lay_over(terrain: Terrain, patches: [Patch], aim: Aim) -> List<Touchdown> {
+// Puts a footprint down at an aim, and reads the ground under each patch.
+fn lay_over(terrain: Terrain, patches: [Patch], aim: Aim) -> List<Touchdown> {
   claim every spot: Spot {
     result.count(it => it.spot == spot) == times_listed(patches, spot.x - aim.x, spot.y - aim.y)
   }
@@ -80,10 +80,10 @@ pub fn risk(under: [Touchdown]) -> PerMille {
   claim 1000 * weight_on(under, :unsurveyed) <= result * total
 
   whole = total_weight(under)
-  rounded_up(whole - weight_on(under, :safe), whole)
+  per_mille_up(whole - weight_on(under, :safe), whole)
 }
 
-pub fn rounded_up(part: Int, whole: Int) -> Int {
+pub fn per_mille_up(part: Int, whole: Int) -> Int {
   require whole > 0
   claim (result - 1) * whole < 1000 * part <= result * whole
   claim result == per_mille(part, whole)
@@ -173,7 +173,7 @@ fn share_of(under: [Touchdown], ground: Ground) -> Share {
 
   before = weight_before(under, ground)
   whole = total_weight(under)
-  chance = rounded_up(before + weight_on(under, ground), whole) - rounded_up(before, whole)
+  chance = per_mille_up(before + weight_on(under, ground), whole) - per_mille_up(before, whole)
   Share { ground, cells: under.count(it => it.ground == ground), chance }
 }
 

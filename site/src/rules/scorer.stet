@@ -4,7 +4,7 @@ import ./driving { Distances, meters_from }
 import ./grid { Spot }
 import ./oval { Patch, max_reach }
 import ./placement { Aim, map_columns, map_rows }
-import ./risk { Touchdown, rounded_up }
+import ./risk { Touchdown, per_mille_up }
 import ./score { Score, is_score, is_served }
 import ./terrain { Terrain }
 import ./typical { is_typical, safe_weight_within }
@@ -197,11 +197,11 @@ pub fn Scorer.score(self, oval: Stencil, aim: Aim) -> Score {
   })
 
   Score {
-    risk: rounded_up(oval.whole - safe, oval.whole),
+    risk: per_mille_up(oval.whole - safe, oval.whole),
     stranded: if medians.all(it => it is none) {
       none
     } else {
-      rounded_up(safe - served, oval.whole)
+      per_mille_up(safe - served, oval.whole)
     },
     drives: medians,
   }

@@ -1,6 +1,6 @@
 // How likely the lander is to come down safely where the rover can't get to its targets.
 import ./driving { Distances, meters_from }
-import ./risk { PerMille, Touchdown, rounded_up, total_weight }
+import ./risk { PerMille, Touchdown, per_mille_up, total_weight }
 
 // A ticked target. It's in reach if it has a typical drive.
 pub data Goal { distances: read Distances, typical_drive: Int? }
@@ -25,7 +25,7 @@ pub fn stranded(under: [Touchdown], goals: [Goal]) -> PerMille? {
 
   if goals.all(goal => goal.typical_drive is none) { return none }
   weight = under.sum(it => if is_stranded(it, goals) { Int(it.weight) } else { 0 })
-  rounded_up(weight, total_weight(under))
+  per_mille_up(weight, total_weight(under))
 }
 
 // There's a route from this cell to each of the goals in reach.

@@ -58,7 +58,7 @@ proof fn one_more_step(terrain: Terrain, path: [Spot], next: Spot) {
   if path.size > 1 { one_more_step(terrain, path[1..], next) }
 }
 
-// What's true of the distances at every moment of the search.
+// What's true of the distances all the while that `distances_to` works them out.
 spec fn is_sound(terrain: Terrain, target: Spot, distances: Distances) -> Bool {
   fits(terrain, distances)
     and is_backed(terrain, target, distances)

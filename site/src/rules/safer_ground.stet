@@ -1,4 +1,4 @@
-// Looks for safer placements.
+// The steps that Find safer ground takes.
 import ./placement { Placement, Plan }
 import ./risk { PerMille, risk, touchdowns }
 import ./terrain { Terrain }
