@@ -22,7 +22,11 @@ pub fn Score.new(under: [Touchdown], goals: [Goal]) -> Score {
   }
 }
 
-// The score that the panel gives these cells. `ticked` has the distances to each ticked target.
+// The plain way to score these cells, which the search is proved against. `ticked` has the
+// distances to each ticked target.
+//
+// The page doesn't call this. `score_with` in planner.stet makes its scores from the same `drive`
+// and `Score.new`, and it's only tested that the two agree.
 pub fn score_for(under: [Touchdown], ticked: [Distances]) -> Score {
   claim is_score(under, ticked, result)
 

@@ -1,4 +1,4 @@
-// Gives the scores that the panel does, but quickly enough to try every placement. Its lists are
+// Gives the scores that `score_for` does, but quickly enough to try every placement. Its lists are
 // flat and hold small numbers, so that the loops run on vectors.
 import ./driving { Distances, meters_from }
 import ./grid { Spot }
@@ -151,7 +151,7 @@ pub fn Scorer.new(terrain: Terrain, ticked: [Distances]) -> Scorer {
   }
 }
 
-// The cells under an oval, as the panel lists them.
+// The cells under an oval, as `touchdowns` lists them.
 pub spec fn cells_under(terrain: Terrain, patches: [Patch], aim: Aim) -> [Touchdown] {
   patches.map(patch => {
     spot = Spot { x: aim.x + patch.east, y: aim.y + patch.south }

@@ -7,7 +7,7 @@ import ./risk { touchdowns }
 import ./score { score_for }
 import ./sketches { example_of }
 
-test "every score is the panel's, over a whole region and in its corners" {
+test "every score is the plain one, over a whole region and in its corners" {
   set_time_limit(120s)
   (number, lander, heading) =
     each((1, Lander.precision, 55), (23, Lander.guided, 0), (2, Lander.ballistic, 90))

@@ -1,5 +1,5 @@
-// Tries one lander at every cell of the map, on each of a few headings. It goes a row at a time, so
-// that a page can show its progress, and can share a thread with it.
+// The search of the map, which tries one lander at every cell, on each of a few headings. It goes a
+// row at a time, so that a page can show its progress, and can share a thread with it.
 import ./driving { Distances }
 import ./fit { Ceiling, max_ceiling }
 import ./grid { Spot, cell_meters }
@@ -36,13 +36,14 @@ pub spec fn is_heading_tried(heading: Int, corridor: Corridor) -> Bool {
     or (corridor.first < heading < corridor.last and heading % 5 == 0)
 }
 
-// A placement's figures, worked out as the panel does it. The search itself never calls this.
+// A placement's figures, worked out plainly. This is what the search is proved against, and neither
+// the search nor the panel calls it.
 pub fn prospect_at(brief: Brief, placement: Placement) -> Prospect? {
   score = score_for(touchdowns(brief.terrain, placement), brief.ticked)
   Prospect.of(placement, score, off_aim_risk(Hazards(brief.terrain), placement, brief.error))
 }
 
-// This placement is one that's tried, and these are the panel's figures for it.
+// This placement is one that's tried, and these are the figures that `prospect_at` gives it.
 pub spec fn is_real(brief: Brief, prospect: Prospect) -> Bool {
   opaque
 
@@ -50,7 +51,7 @@ pub spec fn is_real(brief: Brief, prospect: Prospect) -> Bool {
     and if prospect_at(brief, prospect.placement) returns found { found == prospect }
 }
 
-// The same, and the panel's own code returns there.
+// The same, and `prospect_at` does return there.
 pub spec fn is_rival(brief: Brief, prospect: Prospect) -> Bool {
   opaque
 
@@ -205,14 +206,14 @@ fn prospect_within(limit: Int, brief: Brief, scorer: Scorer, pass: Pass, aim: Ai
     if is_rival(brief, it) and it.placement == here and it.exposure <= limit { result == it }
   }
 
-  proof panel_gives(brief, here, pass.area.patches)
+  proof exposure_bounds_the_risks(brief, here, pass.area.patches)
   if pass.area.risk_of(aim) > limit { return none }
   off_aim = pass.area.off_aim_risk(aim, brief.error)
   if off_aim > limit { return none }
 
   placement = Placement { lander: brief.lander, aim, heading: pass.heading }
   score = scorer.score(pass.stencil, aim)
-  proof panel_agrees(brief, placement, pass.area.patches, score, off_aim)
+  proof prospect_at_agrees(brief, placement, pass.area.patches, score, off_aim)
   prospect = try Prospect.of(placement, score, off_aim)
   if prospect.exposure <= limit { prospect } else { none }
 }

@@ -39,7 +39,7 @@ fn corner_brief(error: AimError, ceiling: Ceiling) -> Brief {
   }
 }
 
-// Gives each placement on the patch the panel's figures. Any other is mostly on unsurveyed ground.
+// Gives each placement on the patch its figures, plainly. Any other is mostly on unsurveyed ground.
 fn plain_search(brief: Brief) -> Outcome {
   hazards = Hazards(brief.terrain)
   var prospects = List<Prospect>()

@@ -44,8 +44,8 @@ spec fn keeps_the_best(
     }
 }
 
-// The panel's exposure is no lower than the risk of any aim within the error.
-proof fn panel_gives(brief: Brief, placement: Placement, patches: [Patch]) {
+// A placement's exposure is no lower than the risk of any aim within the error.
+proof fn exposure_bounds_the_risks(brief: Brief, placement: Placement, patches: [Patch]) {
   require footprint(placement.lander, placement.heading) returns _
   require patches == footprint(placement.lander, placement.heading)
   claim if prospect_at(brief, placement) returns some(found) {
@@ -62,7 +62,7 @@ proof fn panel_gives(brief: Brief, placement: Placement, patches: [Patch]) {
   claim is_within(0, 0, brief.error)
 }
 
-proof fn panel_agrees(
+proof fn prospect_at_agrees(
   brief: Brief,
   placement: Placement,
   patches: [Patch],
@@ -78,8 +78,8 @@ proof fn panel_agrees(
   }
 
   if touchdowns(brief.terrain, placement) returns under
-      and score_for(under, brief.ticked) returns panels {
+      and score_for(under, brief.ticked) returns plain {
     prove under == cells_under(brief.terrain, patches, placement.aim)
-    has_one_score(under, brief.ticked, score, panels)
+    has_one_score(under, brief.ticked, score, plain)
   }
 }
