@@ -3,6 +3,7 @@
 @import "./styles/map.css";
 @import "./styles/panel.css";
 @import "./styles/sites.css";
+@import "./styles/table_parts.css";
 
 @palette { color: #f0a35e; gray: cool }
 
@@ -65,6 +66,17 @@ main {
   display: grid;
   grid-template-columns: minmax(0, 1fr) 24rem;
   gap: 1.5rem;
+}
+
+/* These sections run the whole width, under the map and the panel. */
+.finder, .comparison {
+  display: grid;
+  grid-column: 1 / -1;
+  gap: 0.75rem;
+  margin: 0;
+  padding-top: 1rem;
+  border-top: 1px solid var(--border);
+  outline: none;
 }
 
 /* The whole map fits in the window. A swipe on it doesn't scroll, so it leaves a strip free on each

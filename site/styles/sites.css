@@ -1,25 +1,11 @@
-.finder, .comparison {
-  display: grid;
-  grid-column: 1 / -1;
-  gap: 0.75rem;
-  margin: 0;
-  padding-top: 1rem;
-  border-top: 1px solid var(--border);
-  outline: none;
-}
-
 /* The chart goes under the table unless there's room for it beside all the columns. */
 .compared { display: flex; flex-wrap: wrap; align-items: start; gap: 1.5rem }
 .compared > :first-child { flex: 999 1 52rem; min-width: 0 }
 .compared :is(th, th button, .verdict.muted) { white-space: normal }
 @media (width >= 48rem) { .compared :is(th, td):not(:first-child) { padding-inline: 0.3rem } }
 
-.site-button { display: flex; align-items: center; gap: 0.7rem; line-height: 1.3; text-align: start; white-space: nowrap }
-.site-button small { display: block; color: var(--muted-foreground) }
-.site-button:hover span:last-child { text-decoration: underline }
-[aria-current="true"] > :is(.pin-number, .tag) { outline: 2px solid white; outline-offset: 2px }
 .site-fit small { display: block; color: var(--muted-foreground); line-height: 1.25; white-space: normal }
-.site-risk, .site-off-aim, .site-stranded, .site-drive { font-weight: 600 }
+.compared :is(.site-risk, .site-off-aim, .site-stranded, .site-drive) { font-weight: 600 }
 
 .pin-number {
   display: grid;
