@@ -1,4 +1,4 @@
-// What sites are compared by.
+// A placement's score: its risk, its stranded figure and its drives.
 import ./driving { Distances, meters_from }
 import ./grid { tenths_of_km }
 import ./risk { PerMille, Touchdown, risk }
@@ -99,122 +99,3 @@ pub fn Score.drive(self) -> Int? {
 
 // That drive as it's shown, in tenths of a km.
 pub fn Score.shown_drive(self) -> Int? { tenths_of_km(try @drive()) }
-
-// The risk plus the stranded figure, each as it's shown.
-fn Score.loss(self) -> Int? { @risk + try @stranded }
-
-// A site's mean drive gets shorter when a far target drops out of its reach. So one site only beats
-// another if it reaches every target that the other does.
-pub fn Score.beats(self, other: Score) -> Bool {
-  // It wins just when it's worse in none of the four ways, and better in one.
-  claim result == (is_better_somehow(self, other) and not is_better_somehow(other, self))
-
-  claim if result { @risk <= other.risk }
-  claim if result and other.stranded is some(theirs) {
-    @stranded is some(ours) and @risk + ours <= other.risk + theirs
-  }
-
-  claim if result and other.shown_drive() is some(theirs) {
-    @shown_drive() is some(ours) and ours <= theirs
-  }
-
-  claim if result {
-    every i in 0..other.drives.size { other.drives[i] is none or @drives.get(i) is some(some(_)) }
-  }
-
-  claim if result { not identical(self, other) }
-  claim if identical(@drives, other.drives) and @stranded == other.stranded {
-    result == (@risk < other.risk)
-  }
-
-  @is_as_good_as(other) and not other.is_as_good_as(self)
-}
-
-pub spec fn is_better_somehow(site: Score, other: Score) -> Bool {
-  site.risk < other.risk
-    or loses_less(site, other)
-    or is_nearer(site, other)
-    or reaches_more(site, other)
-}
-
-// Having no stranded figure is worse than any sum, and ties with itself.
-pub spec fn loses_less(site: Score, other: Score) -> Bool {
-  site.stranded is some(ours)
-    and (if other.stranded is some(theirs) { site.risk + ours < other.risk + theirs })
-}
-
-// A site that reaches nothing has the longest drive.
-pub spec fn is_nearer(site: Score, other: Score) -> Bool {
-  site.shown_drive() is some(ours) and (if other.shown_drive() is some(theirs) { ours < theirs })
-}
-
-// The site reaches some target that the other doesn't.
-pub spec fn reaches_more(site: Score, other: Score) -> Bool {
-  any i in 0..site.drives.size {
-    site.drives[i] is not none and other.drives.get(i) is not some(some(_))
-  }
-}
-
-// Wins never go round in a circle, which would leave every site beaten.
-pub proof fn wins_go_one_way(a: Score, b: Score, c: Score) {
-  claim if a.beats(b) { not b.beats(a) }
-  claim if a.beats(b) and b.beats(c) { a.beats(c) }
-}
-
-// They show the same figures, and reach the same targets.
-pub spec fn look_alike(a: Score, b: Score) -> Bool {
-  a.risk == b.risk
-    and a.stranded == b.stranded
-    and a.shown_drive() == b.shown_drive()
-    and not reaches_more(a, b)
-    and not reaches_more(b, a)
-}
-
-// No verdict turns on anything that isn't shown, whether of the site itself or of a rival.
-pub proof fn verdicts_go_by_what_is_shown(sites: [Score], alike: [Score], a: Score, b: Score) {
-  require look_alike(a, b)
-  require sites.size == alike.size and every i in 0..sites.size { look_alike(sites[i], alike[i]) }
-  claim a.beaten_by(sites) == b.beaten_by(alike)
-
-  prove every i in 0..sites.size { sites[i].beats(a) == alike[i].beats(b) }
-}
-
-// The position of the safest site that beats this one. Of two as safe, it's the one that's shown as
-// nearer, or else the first.
-pub fn Score.beaten_by(self, sites: [Score]) -> Int? {
-  claim (result is none) == every site in sites { not site.beats(self) }
-  claim if result is some(at) {
-    0 <= at < sites.size and sites[at].beats(self) and every i in 0..sites.size {
-      if sites[i].beats(self) {
-        sites[at].risk <= sites[i].risk
-          and if sites[at].risk == sites[i].risk {
-            is_nearer(sites[at], sites[i]) or (not is_nearer(sites[i], sites[at]) and at <= i)
-          }
-      }
-    }
-  }
-
-  rivals = List.filled_by(sites.size, at => at).filter(at => sites[at].beats(self))
-  rivals.min_by(at => (sites[at].risk, sites[at].shown_drive() else Int.max_value()))
-}
-
-fn Score.is_as_good_as(self, other: Score) -> Bool {
-  claim result == not is_better_somehow(other, self)
-
-  for i, theirs in other.drives {
-    if theirs is not none and @drives.get(i) is not some(some(_)) { return false }
-  }
-
-  @risk <= other.risk
-    and is_at_most(@loss(), other.loss())
-    and is_at_most(@shown_drive(), other.shown_drive())
-}
-
-// None is more than any number.
-fn is_at_most(figure: Int?, other: Int?) -> Bool {
-  match (figure, other) {
-    (_, none) => true
-    (none, _) => false
-    (some(ours), some(theirs)) => ours <= theirs
-  }
-}

@@ -1,57 +1,5 @@
-fn site(risk: PerMille, drives: List<Int?>) -> Score {
-  Score { risk, stranded: if drives.any(meters => meters is not none) { 0 } else { none }, drives }
-}
-
 test "the typical drive is the mean for the targets in reach" {
-  expect site(0, [1000, none, 4000]).drive() == 2500
-  expect site(0, [none]).drive() is none and site(0, []).drive() is none
-}
-
-test "a site wins by being better in one way and no worse in any" {
-  expect site(10, [500]).beats(site(11, [500]))
-  expect site(10, [449]).beats(site(10, [450]))
-  expect site(10, [500, 500]).beats(site(10, [500, none]))
-  expect site(10, [500]).beats(site(10, [none]))
-  expect site(10, []).beats(site(11, []))
-}
-
-test "a tie or a trade-off has no winner" {
-  (a, b) = each((site(10, [500]), site(10, [500])), (site(10, [900]), site(20, [500])))
-  expect not a.beats(b) and not b.beats(a)
-}
-
-test "drives that are shown alike tie, though they're 99 m apart" {
-  expect not site(10, [450]).beats(site(10, [549]))
-  expect site(10, [549]).beats(site(11, [450]))
-}
-
-test "losing a far target doesn't make a site the better one" {
-  expect not site(10, [500, none]).beats(site(20, [600, 9000]))
-}
-
-test "a site that reaches nothing beats no site that reaches something, however safe it is" {
-  expect not site(0, [none, none]).beats(site(999, [none, 50_000]))
-}
-
-test "the rival that's named is the safest, then the nearest, then the first" {
-  beaten = site(50, [900])
-  expect beaten.beaten_by([site(40, [100]), site(30, [800]), site(10, [950])]) == 1
-  expect beaten.beaten_by([site(30, [800]), beaten, site(30, [700]), site(30, [700])]) == 2
-  expect beaten.beaten_by([site(30, [749]), site(30, [650])]) == 0
-  expect beaten.beaten_by([beaten]) is none and beaten.beaten_by([]) is none
-}
-
-fn stranding(risk: PerMille, chance: PerMille, meters: Int) -> Score {
-  Score { risk, stranded: chance, drives: [meters] }
-}
-
-test "the fourth way is the risk plus the stranded figure, and not that figure alone" {
-  expect stranding(10, 4, 500).beats(stranding(10, 5, 500))
-  expect stranding(10, 5, 500).beats(stranding(15, 0, 500))
-  expect not stranding(10, 6, 400).beats(stranding(15, 0, 500))
-  expect not stranding(15, 0, 400).beats(stranding(10, 6, 500))
-}
-
-test "the rival that's named is still the safest, though another has a lower sum" {
-  expect stranding(50, 50, 900).beaten_by([stranding(40, 0, 100), stranding(30, 60, 800)]) == 1
+  expect Score { risk: 0, stranded: 0, drives: [1000, none, 4000] }.drive() == 2500
+  expect Score { risk: 0, stranded: none, drives: [none] }.drive() is none
+  expect Score { risk: 0, stranded: none, drives: [] }.drive() is none
 }

@@ -4,6 +4,7 @@ import widgets/toasts
 import ../planner
 import ../rules/pinboard { Pin, PinNumber, Pinboard, count_left_out, max_pins, read_pinboard }
 import ../rules/placement { Placement, Plan }
+import ../rules/verdict
 import ./figures { Site }
 
 pub data PinnedSite { key number: PinNumber, site: Site }
@@ -33,7 +34,7 @@ fn placement_of(pin: Pin) -> Placement { Plan(planner.region.corridor, pin.place
 
 // The safest of the sites that beat this one.
 pub fn beaten_by(site: Site) -> PinNumber? {
-  @sites[try site.score.beaten_by(@sites.map(pin => pin.site.score))].number
+  @sites[try verdict.beaten_by(site.score, @sites.map(pin => pin.site.score))].number
 }
 
 pub fn pin_current() {
