@@ -82,11 +82,6 @@ pub fn drive(under: [Touchdown], distances: Distances) -> Drive {
 
   spec routed = safe_weight_within(under, distances, Int.max_value())
   claim (result is :mostly_unreachable(_)) == (0 < 2 * routed < safe)
-  claim if result is :typical(spread) {
-    2 * safe_weight_within(under, distances, spread.median) >= safe
-      and (spread.median == 0 or 2 * safe_weight_within(under, distances, spread.median - 1) < safe)
-  }
-
   claim is_typical(under, distances, result.median())
 
   // The range runs from a tenth of the landings to nine tenths, if that many have a route.

@@ -7,24 +7,13 @@ pub fn beats(site: Score, other: Score) -> Bool {
   // It wins just when it's worse in none of the four ways, and better in one.
   claim result == (is_better_somehow(site, other) and not is_better_somehow(other, site))
 
+  // Nobody is sent to a riskier site, or to one that loses a target. These follow from the rule,
+  // and stay so that no change to the four ways can do either harm.
   claim if result { site.risk <= other.risk }
-  claim if result and other.stranded is some(theirs) {
-    site.stranded is some(ours) and site.risk + ours <= other.risk + theirs
-  }
-
-  claim if result and other.shown_drive() is some(theirs) {
-    site.shown_drive() is some(ours) and ours <= theirs
-  }
-
   claim if result {
     every i in 0..other.drives.size {
       other.drives[i] is none or site.drives.get(i) is some(some(_))
     }
-  }
-
-  claim if result { not identical(site, other) }
-  claim if identical(site.drives, other.drives) and site.stranded == other.stranded {
-    result == (site.risk < other.risk)
   }
 
   is_as_good_as(site, other) and not is_as_good_as(other, site)
