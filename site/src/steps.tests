@@ -85,6 +85,11 @@ pub fn translation_of(tab: BrowserTab, selector: Str) -> (F64, F64) {
 
 pub fn text_of(tab: BrowserTab, selector: Str) -> Text { tab.texts(css(selector)).join("|") }
 
+// These parts of each row of the pinned sites' table, in the table's order.
+pub fn rows_of(tab: BrowserTab, parts: List<Text>) -> List<Text> {
+  tab.texts(css(".compared :is({parts.join(", ")})")).chunks(parts.size).map(row => row.join("|"))
+}
+
 // The cells in a path, whose rectangles are each written like "M3 1h5v1h-5z".
 pub fn cells_drawn(tab: BrowserTab, selector: Str) -> List<Spot> {
   path = tab.attribute(css(selector), "d") else panic("it has no outline")

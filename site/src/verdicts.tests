@@ -1,15 +1,10 @@
 // Which pinned sites beat which. A verdict has to be borne out by the figures beside it.
-import test_tabs { BrowserTab, css, open_blank_tab, open_tab }
-import ./steps { pin_at, search, text_of }
+import test_tabs { css, open_blank_tab, open_tab }
+import ./steps { pin_at, rows_of, search, text_of }
 
 with test_tabs
 
-// Each row's number, risk, stranded figure, drive and verdict, in the table's order.
-fn rows(tab: BrowserTab) -> List<Text> {
-  cells =
-    tab.texts(css(".compared :is(.pin-number, .site-risk, .site-stranded, .site-drive, .verdict)"))
-  cells.chunks(5).map(row => row.join("|"))
-}
+const shown: List<Text> = [".pin-number", ".site-risk", ".site-stranded", ".site-drive", ".verdict"]
 
 test "a site is beaten by one that's safer and nearer" {
   set_time_limit(120s)
@@ -35,7 +30,7 @@ test "a site that reaches no target is beaten by a safer one that does" {
 test "a nearer site that strands more doesn't win" {
   tab = open_blank_tab()
   for query in ["x=39&y=30", "x=3&y=15"] { pin_at(tab, query) }
-  expect rows(tab) == ["1|40.4%|27.6%|12.0 km|Unbeaten", "2|40.4%|0.0%|15.0 km|Unbeaten"]
+  expect rows_of(tab, shown) == ["1|40.4%|27.6%|12.0 km|Unbeaten", "2|40.4%|0.0%|15.0 km|Unbeaten"]
 }
 
 test "sites with no ticked target in reach have no stranded figure, and tie" {
@@ -44,7 +39,7 @@ test "sites with no ticked target in reach have no stranded figure, and tie" {
   for label in ["Lakebed clays", "Hot spring", "Canyon strata"] { tab.click(label) }
   for label in ["Lava outcrop", "Mesa caprock"] {
     tab.click(label)
-    expect rows(tab) == ["1|40.4%|None|None|Unbeaten", "2|40.4%|None|None|Unbeaten"]
+    expect rows_of(tab, shown) == ["1|40.4%|None|None|Unbeaten", "2|40.4%|None|None|Unbeaten"]
   }
 }
 
@@ -54,7 +49,7 @@ test "the figures are added as they're shown, and it's their sum that counts" {
     pin_at(tab, query)
   }
 
-  expect rows(tab) == [
+  expect rows_of(tab, shown) == [
     "1|5.6%|0.5%|12.0 km|Unbeaten",
     "2|5.9%|0.1%|12.1 km|Unbeaten",
     "3|25.7%|0.0%|16.2 km|Beaten by site 1",
@@ -66,7 +61,7 @@ test "a riskier site is beaten if its drive is shown as the same, in the table a
   tab = open_tab("/?region=3")
   search(tab)
   tab.click("Pin all")
-  by_number = rows(tab).sorted()
+  by_number = rows_of(tab, shown).sorted()
   expect by_number[1..3] == ["2|3.2%|0.0%|8.7 km|Beaten by site 3", "3|2.3%|0.0%|8.7 km|Unbeaten"]
   expect by_number.map(row => Text(row.cut_last('|').1 else "")) == [
     "Unbeaten", "Beaten by site 3", "Unbeaten", "Beaten by site 3", "Beaten by site 3", "Unbeaten",
@@ -79,10 +74,11 @@ test "a difference in drive that isn't shown neither beats a site nor saves one"
   tab = open_tab("/")
   pin_at(tab, "x=134&y=39&heading=85")
   pin_at(tab, "x=135&y=39&heading=85")
-  expect rows(tab) == ["1|0.8%|0.0%|7.0 km|Unbeaten", "2|0.8%|0.0%|7.0 km|Unbeaten"]
+  expect rows_of(tab, shown) == ["1|0.8%|0.0%|7.0 km|Unbeaten", "2|0.8%|0.0%|7.0 km|Unbeaten"]
   tab.click("Remove site 2")
   pin_at(tab, "x=134&y=41&heading=85")
-  expect rows(tab) == ["1|0.8%|0.0%|7.0 km|Unbeaten", "2|1.3%|0.0%|7.0 km|Beaten by site 1"]
+  expect rows_of(tab, shown)
+    == ["1|0.8%|0.0%|7.0 km|Unbeaten", "2|1.3%|0.0%|7.0 km|Beaten by site 1"]
 }
 
 test "drives that are under 10 m apart differ if they're shown differently" {
@@ -90,7 +86,7 @@ test "drives that are under 10 m apart differ if they're shown differently" {
   tab = open_tab("/")
   pin_at(tab, "x=136&y=40&heading=85")
   pin_at(tab, "x=136&y=41&heading=85")
-  expect rows(tab) == ["1|1.0%|0.0%|7.1 km|Unbeaten", "2|1.3%|0.0%|7.0 km|Unbeaten"]
+  expect rows_of(tab, shown) == ["1|1.0%|0.0%|7.1 km|Unbeaten", "2|1.3%|0.0%|7.0 km|Unbeaten"]
 }
 
 test "the guide says how drives are compared" {
